@@ -1,0 +1,41 @@
+// The kinds of ground that the tunnel passes through. Loads are in points, on the same made-up
+// scale as the strength of a support.
+
+pub const tunnel_length = 120
+pub const longest_round = 6
+
+const water_load = 6
+const load_per_extra_meter = 3
+
+// How many meters are dug in one advance.
+pub type RoundLength = Int where 1 <= it <= longest_round
+
+// From the strongest to the weakest. `span` is the longest round that doesn't loosen the rock.
+pub table Rock | label: Str | noun: Str     | load: Int | span: RoundLength | is_weak: Bool {
+  granite      | "Granite"  | "granite"     | 10        | 6                 | false
+  gneiss       | "Gneiss"   | "gneiss"      | 20        | 4                 | false
+  schist       | "Schist"   | "schist"      | 30        | 3                 | true
+  fault        | "Fault"    | "fault gouge" | 40        | 2                 | true
+}
+
+// All that a probe, or a look at the face, can tell about one meter.
+pub data Ground { rock: Rock, is_wet: Bool = false }
+
+pub fn Ground.noun(self) -> Text {
+  if @is_wet { "wet {@rock.noun}" } else { @rock.noun }
+}
+
+// How hard this ground presses on its support, when it's dug in a round of this length.
+pub fn Ground.load(self, length: RoundLength) -> Int {
+  loosening = max(length - @rock.span, 0) * load_per_extra_meter
+  @rock.load + loosening + if @is_wet { water_load } else { 0 }
+}
+
+// A round has to be supported for its worst meter.
+pub fn worst(round: [Ground], length: RoundLength) -> Ground {
+  require not round.is_empty()
+  claim round.has(result)
+  claim every ground in round { ground.load(length) <= result.load(length) }
+
+  round.max_by(ground => ground.load(length)) else panic("a round has at least one meter")
+}
