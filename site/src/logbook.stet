@@ -1,0 +1,117 @@
+// The site's record: everything that the geologist has done and seen, and nothing that's still
+// hidden in the mountain. The advice and her drawing are worked out from this.
+import ./ground { Ground, RoundLength, tunnel_length }
+import ./marker { Marker, Reading }
+import ./support { Remedy, Support }
+
+// One advance. Meters count from 0 at the portal, so the section has meters `from` to `to() - 1`.
+pub data Section { from: Size, length: RoundLength, support: Support, finished_hour: Size }
+
+pub fn Section.to(self) -> Int { @from + @length }
+
+pub fn Section.has(self, meter: Int) -> Bool { @from <= meter < @to() }
+
+pub data ProbeHole { from: Size, to: Size }
+
+pub fn ProbeHole.has(self, meter: Int) -> Bool { @from <= meter < @to }
+
+// `section` is a position in the logbook's sections, and `hour` is when the work began.
+pub data Reinforcement { section: Size, remedy: Remedy, hour: Size }
+
+pub type Logbook {
+  pub readonly hour: Size = 0,
+  pub readonly face: Size = 0,
+  // Probes and rounds both start at the face, so the ground that's been seen has no gaps.
+  pub readonly seen: List<Ground> = [],
+  pub readonly holes: List<ProbeHole> = [],
+  pub readonly sections: List<Section> = [],
+  pub readonly markers: List<Marker> = [],
+  pub readonly reinforcements: List<Reinforcement> = [],
+}
+  // Each dug meter has exactly one initial support class, and no other meter has any.
+  claim every meter: Int {
+    @sections.count(section => section.has(meter)) == if 0 <= meter < @face { 1 } else { 0 }
+  }
+  // Nothing that's done later changes the record of a section.
+  claim every method { keeps_sections(old self, self) }
+  // Ground has been seen just where it was dug or probed.
+  claim @face <= @seen.size <= tunnel_length
+  claim every meter in @face..@seen.size {
+    any hole in @holes { hole.has(meter) }
+  }
+  claim every hole in @holes { hole.to <= @seen.size }
+  // Every section is watched, and every reinforcement belongs to one.
+  claim @markers.size == @sections.size
+  claim every added in @reinforcements { added.section < @sections.size }
+
+spec fn keeps_sections(before: Logbook, after: Logbook) -> Bool {
+  every index, section in before.sections { after.sections.get(index) == section }
+}
+
+pub fn Logbook.new() -> Logbook { Logbook {} }
+
+pub fn Logbook.pass_hour(edit self) { @hour += 1 }
+
+// `core` is the ground that a hole passed through, from the face on.
+pub fn Logbook.record_probe(edit self, core: [Ground]) {
+  require @face + core.size <= tunnel_length
+
+  @holes.push(ProbeHole { from: @face, to: @face + core.size })
+  note_ground(edit @seen, @face, core)
+}
+
+// `exposed` is the ground of each meter in the round.
+pub fn Logbook.record_advance(edit self, exposed: [Ground], support: Support) {
+  require 1 <= exposed.size <= ground.longest_round and @face + exposed.size <= tunnel_length
+  claim @face == old @face + exposed.size
+  claim @sections
+    == old @sections
+      + [Section { from: old @face, length: exposed.size, support, finished_hour: @hour }]
+
+  @sections.push(Section { from: @face, length: exposed.size, support, finished_hour: @hour })
+  @markers.push(Marker(@hour))
+  note_ground(edit @seen, @face, exposed)
+  @face += exposed.size
+}
+
+fn note_ground(edit seen: List<Ground>, face: Size, ahead: [Ground]) {
+  already_seen = seen.size - face
+  if ahead.size > already_seen { seen.extend(ahead[already_seen..]) }
+}
+
+pub fn Logbook.record_reading(edit self, section: Size, microns: Size) {
+  @markers[section].record(Reading { hour: @hour, microns })
+}
+
+pub fn Logbook.record_reinforcement(edit self, section: Size, remedy: Remedy) {
+  require section < @sections.size
+  claim @sections == old @sections
+  claim @reinforcements == old @reinforcements + [Reinforcement { section, remedy, hour: @hour }]
+
+  @reinforcements.push(Reinforcement { section, remedy, hour: @hour })
+}
+
+pub fn Logbook.meters_left(self) -> Size { tunnel_length - @face }
+
+// The ground that has been probed but not yet dug.
+pub fn Logbook.probed_ahead(self) -> [Ground] { @seen[@face..] }
+
+pub fn Logbook.worst_ground(self, section: Section) -> Ground {
+  ground.worst(@seen[section.from..section.to()], section.length)
+}
+
+pub fn Logbook.reinforcements_of(self, section: Size) -> List<Reinforcement> {
+  @reinforcements.filter(added => added.section == section)
+}
+
+pub fn Logbook.has_remedy(self, section: Size, remedy: Remedy) -> Bool {
+  @reinforcements.any(added => added.section == section and added.remedy == remedy)
+}
+
+pub fn Logbook.strength(self, section: Size) -> Int {
+  @sections[section].support.strength
+    + @reinforcements_of(section).sum(added => added.remedy.strength)
+}
+
+// People count sections from 1.
+pub fn section_name(section: Size) -> Text { "S{section + 1}" }
