@@ -39,3 +39,23 @@ pub fn worst(round: [Ground], length: RoundLength) -> Ground {
 
   round.max_by(ground => ground.load(length)) else panic("a round has at least one meter")
 }
+
+// A run of the same ground, from meter `from` up to but not including `to`.
+pub data Band { from: Size, to: Size, ground: Ground }
+
+pub fn Band.has(self, meter: Int) -> Bool { @from <= meter < @to }
+
+pub fn Band.thickness(self) -> Int { @to - @from }
+
+pub fn bands_of(meters: [Ground]) -> List<Band> {
+  var bands = List<Band>()
+  for meter, ground in meters {
+    if meter > 0 and meters[meter - 1] == ground {
+      bands[bands.size - 1].to += 1
+    } else {
+      bands.push(Band { from: meter, to: meter + 1, ground })
+    }
+  }
+
+  bands
+}
