@@ -1,4 +1,7 @@
-import ./ground { Ground, Rock }
+import ./drive { Drive, Order }
+import ./mountain { Mountain }
+import ./support { Plan, Support }
+import ./ground { Ground, Rock, RoundLength }
 import ./marker { Marker, Reading }
 
 // A marker that was set at hour 0, with these later readings, each an hour and its microns.
@@ -10,4 +13,18 @@ pub fn marker_with(readings: [(Size, Size)]) -> Marker {
 
 pub fn meters_of(count: Size, rock: Rock, is_wet: Bool = false) -> List<Ground> {
   List.filled(count, Ground { rock, is_wet })
+}
+
+pub fn dig(length: RoundLength, support: Support) -> Order { :advance(Plan { length, support }) }
+
+// Mountain 1 has gneiss to 19 m, squeezing schist to 39 m, and then wet granite.
+pub fn drive_after(orders: [Order]) -> Drive {
+  var made = Drive(Mountain(1))
+  for order in orders { made.carry_out(order) }
+  made
+}
+
+// Five sound rounds through the first gneiss, which take 39 hours.
+pub fn up_to_the_schist() -> List<Order> {
+  List.filled(4, dig(4, :shotcrete)) + [dig(3, :shotcrete)]
 }

@@ -15,3 +15,18 @@ test "a mountain depends on its number alone" {
   expect Mountain(7) == Mountain(7)
   expect Mountain(7).truth != Mountain(8).truth
 }
+
+// Saved drives are replayed, so a change to the generator would change what people have dug.
+test "mountain 1 stays as it is" {
+  expect bands_of(Mountain(1).truth).map(band => "{band.from} {band.ground.noun()}") == [
+    "0 gneiss",
+    "19 schist",
+    "39 wet granite",
+    "57 wet schist",
+    "72 wet fault gouge",
+    "79 granite",
+    "100 wet fault gouge",
+    "105 gneiss",
+  ]
+  expect Mountain(1).squeezing.from == 19
+}

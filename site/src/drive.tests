@@ -1,0 +1,46 @@
+import ./helpers { dig, drive_after, meters_of, up_to_the_schist }
+import ./marker { Reading }
+import ./mountain { MountainNumber }
+
+test "a probe costs five hours and shows twenty meters, and a second one is refused" {
+  book = drive_after([:probe, :probe]).book
+  expect book.hour == 5 and book.face == 0
+  expect book.seen == meters_of(19, :gneiss) + meters_of(1, :schist)
+}
+
+test "a marker is set as its round ends, and walls move between readings" {
+  book = drive_after([dig(4, :shotcrete), :read_markers, :probe]).book
+
+  // The first hour moves 400 microns, and the second 94.4% of that.
+  expect book.markers[0].readings
+    == [Reading { hour: 8, microns: 0 }, Reading { hour: 10, microns: 777 }]
+}
+
+test "a remedy can be used once on a section, and only on one that's there" {
+  bolt = Order.reinforce(0, :long_bolts)
+  book = drive_after([bolt, dig(4, :shotcrete), bolt, bolt]).book
+  expect book.reinforcements.size == 1 and book.hour == 12
+}
+
+test "a neglected section caves in, the round in hand is lost, and nothing more can be done" {
+  orders = up_to_the_schist() + [dig(6, :spot_bolts)] + List.filled(3, dig(6, :arches))
+  ended = drive_after(orders)
+  expect ended.caved_in == 5 and ended.book.face == 37
+  expect drive_after(orders + [:read_markers, :reinforce(5, :new_lining)]) == ended
+}
+
+test "whatever is ordered, the logbook has the true ground and the class that was chosen" (
+  number: MountainNumber,
+  orders: List<Order>,
+) {
+  var played = Drive(Mountain(number))
+  var chosen = List<support.Support>()
+  for order in orders {
+    played.carry_out(order)
+    if order is :advance(plan) { chosen.grow_by(played.book.face - chosen.size, plan.support) }
+  }
+
+  book = played.book
+  expect book.seen == played.mountain.truth[..book.seen.size]
+  expect book.sections.flat_map(section => List.filled(section.length, section.support)) == chosen
+}

@@ -1,0 +1,46 @@
+// How a section's walls really move, hour by hour. The geologist only sees this through readings.
+// It's a toy model, in whole numbers so that a saved drive replays the same way in every browser.
+import ./ground { Rock }
+
+// Squeezing ground adds a point of load every two hours, up to this many.
+const full_squeeze = 8
+
+// Speeds are in microns an hour.
+table first_speed(rock: Rock) -> Size {
+  :granite => 200
+  :gneiss  => 400
+  :schist  => 750
+  :fault   => 1100
+}
+
+pub type Wall {
+  load: Int,
+  is_squeezing: Bool,
+  speed: Size,
+  age: Size = 0,
+  pub readonly microns: Size = 0,
+}
+
+pub fn Wall.new(rock: Rock, load: Int, is_squeezing: Bool = false) -> Wall {
+  Wall { load, is_squeezing, speed: first_speed(rock) }
+}
+
+pub fn Wall.pass_hour(edit self, strength: Int) {
+  // A wall that's supported for the worst never speeds up.
+  claim if strength >= @load + full_squeeze { @speed <= old @speed }
+
+  @age += 1
+  @microns += @speed
+  squeeze = if @is_squeezing { min(@age / 2, full_squeeze) } else { 0 }
+  @speed = @speed * thousandths_kept(strength - @load - squeeze) / 1000
+}
+
+// How much of its speed a wall keeps from one hour to the next. With strength to spare it slows
+// down, and with too little it speeds up.
+fn thousandths_kept(spare_strength: Int) -> Size {
+  if spare_strength >= 0 {
+    960 - 4 * min(spare_strength, 20)
+  } else {
+    1030 + min(-spare_strength, 12)
+  }
+}
