@@ -1,0 +1,91 @@
+// Fits a creep curve to a marker's readings, to see whether the wall is settling and where.
+import ./marker { Marker, Reading, collapse_microns, speeds_up }
+
+pub const collapse_millimeters = F64(collapse_microns) / 1000.0
+
+const most_readings_fitted = 6
+
+// The rates of growth that a fit tries, from -14.9% to 5.9% an hour. None of them is zero.
+const growths: List<F64> = List.filled_by(105, step => F64(step * 2 - 149) / 1000.0)
+
+// A speed that fades more slowly than this is too nearly steady to say where it ends.
+const slowest_fade = -0.005
+
+// A wall has settled when the fit leaves it less than this many millimeters to go.
+const settled_within = 0.5
+
+// Creep whose speed changes by the same fraction each hour. `speed` is in millimeters an hour at
+// the start, and `growth` is negative for a wall that's slowing down.
+pub data Curve { start: Reading, speed: F64, growth: F64 }
+
+pub fn Curve.millimeters_at(self, hour: F64) -> F64 {
+  @start.millimeters() + @speed * shape(@growth, hour - F64(@start.hour))
+}
+
+// Where the curve levels off, if it does.
+pub fn Curve.final_millimeters(self) -> F64? {
+  if @growth > slowest_fade { return none }
+  @start.millimeters() - @speed / @growth
+}
+
+// How far a wall moves in this many hours, if its speed starts at 1.
+fn shape(growth: F64, hours: F64) -> F64 { (growth * hours).expm1() / growth }
+
+// The least-squares curve through the latest readings. It takes three of them.
+pub fn fit(readings: [Reading]) -> Curve? {
+  if readings.size < 3 { return none }
+  phase = latest_phase(readings)
+  growths.map(growth => fit_speed(phase, growth)).min_by(curve => squared_error(curve, phase))
+}
+
+// One curve can't both speed up and slow down, so the fit goes back only to the last turn.
+fn latest_phase(readings: [Reading]) -> [Reading] {
+  var first = readings.size - 3
+  is_speeding_up = speeds_up_at(readings, first)
+  while first > max(0, readings.size - most_readings_fitted)
+      and speeds_up_at(readings, first - 1) == is_speeding_up {
+    first -= 1
+  }
+
+  readings[first..]
+}
+
+fn speeds_up_at(readings: [Reading], first: Int) -> Bool {
+  speeds_up(readings[first], readings[first + 1], readings[first + 2])
+}
+
+// Once the growth is chosen, the best speed has a closed form.
+fn fit_speed(readings: [Reading], growth: F64) -> Curve {
+  start = readings[0]
+  var products = 0.0, squares = 0.0
+  for reading in readings[1..] {
+    expected = shape(growth, F64(reading.hour - start.hour))
+    products += expected * (reading.millimeters() - start.millimeters())
+    squares += expected * expected
+  }
+
+  Curve { start, speed: products / squares, growth }
+}
+
+fn squared_error(curve: Curve, readings: [Reading]) -> F64 {
+  readings.sum(reading => (curve.millimeters_at(F64(reading.hour)) - reading.millimeters()).powi(2))
+}
+
+pub table Trend | label: Str {
+  accelerating  | "Accelerating"
+  creeping      | "Not settling"
+  too_early     | "Too early"
+  settling      | "Settling"
+  settled       | "Settled"
+}
+
+pub fn trend_of(marker: Marker) -> Trend {
+  // A fit can't smooth an alarm away.
+  claim (result == :accelerating) == marker.is_accelerating()
+
+  if marker.is_accelerating() { return :accelerating }
+  curve = fit(marker.readings) else return :too_early
+  final = curve.final_millimeters() else return :creeping
+  if final >= collapse_millimeters { return :creeping }
+  if final - marker.latest().millimeters() < settled_within { :settled } else { :settling }
+}

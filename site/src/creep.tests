@@ -1,0 +1,36 @@
+import ./helpers { marker_with }
+
+fn curve_for(readings: [(Size, Size)]) -> Curve {
+  fit(marker_with(readings).readings) else panic("there are too few readings")
+}
+
+test "a wall that moves 8, 4 and 2 mm in equal times is heading for 16 mm" {
+  curve = curve_for([(10, 8000), (20, 12_000), (30, 14_000)])
+  expect curve.growth == -0.069
+  expect curve.final_millimeters()?.to_fixed(1) == "16.0"
+}
+
+test "a wall that moves 1, 2 and 4 mm will move 8 more, and never levels off" {
+  curve = curve_for([(21, 1000), (42, 3000), (63, 7000)])
+  expect curve.millimeters_at(84.0).to_fixed(1) == "15.0"
+  expect curve.final_millimeters() is none
+}
+
+test "the fit starts again where the wall turned" {
+  curve = curve_for([(10, 1000), (20, 3000), (30, 11_000), (40, 15_000), (50, 17_000)])
+  expect curve.start.hour == 20
+  expect curve.final_millimeters()?.to_fixed(1) == "19.0"
+}
+
+test "each trend" {
+  expect trend_of(marker_with([(10, 8000)])) == :too_early
+  expect trend_of(marker_with([(10, 8000), (20, 16_001)])) == :accelerating
+  expect trend_of(marker_with([(10, 100), (20, 200)])) == :creeping
+  expect trend_of(marker_with([(10, 8000), (20, 12_000)])) == :settling
+  expect trend_of(marker_with([(10, 8000), (60, 15_750)])) == :settled
+  expect trend_of(marker_with([(10, 0), (20, 0)])) == :settled
+}
+
+test "a wall that would cave in before it leveled off isn't settling" {
+  expect trend_of(marker_with([(10, 80_000), (20, 120_000)])) == :creeping
+}
