@@ -43,6 +43,10 @@ pub fn Marker.is_accelerating(self) -> Bool {
   count >= 3 and speeds_up(@readings[count - 3], @readings[count - 2], @readings[count - 1])
 }
 
+pub fn Marker.has_accelerated(self) -> Bool {
+  any i in 2..@readings.size { speeds_up(@readings[i - 2], @readings[i - 1], @readings[i]) }
+}
+
 // The two speeds are compared by cross-multiplying, which rounds nothing.
 pub fn speeds_up(first: Reading, second: Reading, third: Reading) -> Bool {
   earlier = i128(second.microns - first.microns) * (third.hour - second.hour)

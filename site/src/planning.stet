@@ -1,0 +1,60 @@
+// Chooses the length and support of the next round, from the probes and from how the last sections
+// behaved.
+import ./ground { Ground, RoundLength, bands_of, longest_round }
+import ./logbook { Logbook }
+import ./support { Plan, lightest_for }
+
+// Whether the whole round has been probed, and the class carries every meter of it.
+pub fn is_sound(plan: Plan, ahead: [Ground]) -> Bool {
+  plan.length <= ahead.size
+    and ahead[..plan.length].all(meter => meter.load(plan.length) <= plan.support.strength)
+}
+
+// The quickest round for each meter gained, among those that loosen no rock. It's none if the probe
+// doesn't reach far enough for a full round.
+pub fn best_plan(book: Logbook) -> Plan? {
+  claim if result is some(plan) { is_sound(plan, book.probed_ahead()) }
+
+  ahead = book.probed_ahead()
+  if ahead.size < book.meters_left() and ahead.all(meter => meter.rock.span > ahead.size) {
+    return none
+  }
+
+  plans = careful_plans(ahead, least_strength(book)).filter(plan => is_sound(plan, ahead))
+  plans.min_by(plan => plan.hours() * 60 / plan.length)
+}
+
+// The longest come first, so that they win a tie.
+fn careful_plans(ahead: [Ground], least_strength: Int) -> List<Plan> {
+  var plans = List<Plan>()
+  for length in reverse 1..=min(longest_round, ahead.size) {
+    round = ahead[..length]
+    if round.any(meter => meter.rock.span < length) { continue }
+    load = ground.worst(round, length).load(length)
+    plans.push(Plan { length, support: lightest_for(max(load, least_strength)) })
+  }
+
+  plans
+}
+
+fn least_strength(book: Logbook) -> Int {
+  squeezed = squeezed_section(book) else return 0
+  book.sections[squeezed].support.strength + 1
+}
+
+// A section in the same band as the face that had to be reinforced, though its class should have
+// been enough. It shows that this band presses harder than it looks.
+pub fn squeezed_section(book: Logbook) -> Size? {
+  band = try bands_of(book.seen).first_where(band => band.has(book.face))
+  book.reinforcements.map(added => added.section).last_where(index => {
+    book.sections[index].to() > band.from
+      and not is_too_light(book, index)
+      and book.markers[index].has_accelerated()
+  })
+}
+
+// Whether a section's initial class is less than the ground that it exposed calls for.
+pub fn is_too_light(book: Logbook, index: Size) -> Bool {
+  section = book.sections[index]
+  book.worst_ground(section).load(section.length) > section.support.strength
+}
