@@ -91,6 +91,10 @@ pub fn Logbook.record_reinforcement(edit self, section: Size, remedy: Remedy) {
   @reinforcements.push(Reinforcement { section, remedy, hour: @hour })
 }
 
+pub fn Logbook.section_indexes(self) -> List<Size> {
+  List.filled_by(@sections.size, index => index)
+}
+
 pub fn Logbook.meters_left(self) -> Size { tunnel_length - @face }
 
 // The ground that has been probed but not yet dug.

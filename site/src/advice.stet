@@ -1,0 +1,119 @@
+// What the console recommends doing next. It sees only the logbook, as the geologist does.
+import ./creep { trend_of }
+import ./drive { Order }
+import ./ground
+import ./logbook { Logbook }
+import ./marker { shows_acceleration }
+import ./planning
+import ./support { Remedy }
+
+// A new marker in weak rock is read this often, until its trend is known.
+const watching_hours = 8
+
+// Each number is the position of the section that the advice is about.
+pub type Reason =
+  | accelerating(Size)
+  | awaiting_effect(Size)
+  | overdue(Size)
+  | not_settling(Size)
+  | no_trend_yet(Size)
+  | falling_due(Size)
+  | unprobed
+  | all_clear
+
+pub data Advice { order: Order, reason: Reason }
+
+// Whether the face should stand still.
+pub fn is_on_hold(book: Logbook) -> Bool {
+  book.markers.any(marker => marker.is_accelerating() or marker.is_overdue(book.hour))
+}
+
+// There's no advice once the tunnel is through and every section is settling.
+pub fn advise(book: Logbook) -> Advice? {
+  // Advancing is never recommended while a section is accelerating or its reading is overdue, and
+  // nor is the tunnel called finished.
+  claim if result is none or result?.order is some(:advance(_)) {
+    every marker in book.markers {
+      not shows_acceleration(marker.readings) and book.hour - marker.latest().hour <= 24
+    }
+  }
+
+  // The crew is never sent into rock that nobody has seen, or under support too light for it.
+  claim if result?.order is some(:advance(plan)) {
+    every meter in book.face..book.face + plan.length {
+      meter < book.seen.size and book.seen[meter].load(plan.length) <= plan.support.strength
+    }
+  }
+
+  claim if result is none { book.face == ground.tunnel_length }
+
+  if answer_hold(book) is some(advice) { return advice }
+  if doubt(book) is some(reason) { return read_because(reason) }
+  if book.meters_left() == 0 { return none }
+  next = move_on(book)
+  falling_due = book.markers.find_where(marker => marker.is_overdue(book.hour + next.order.hours()))
+  if falling_due is some(section) { read_because(:falling_due(section)) } else { next }
+}
+
+fn read_because(reason: Reason) -> Advice { Advice { order: :read_markers, reason } }
+
+fn move_on(book: Logbook) -> Advice {
+  plan = planning.best_plan(book) else return Advice { order: :probe, reason: :unprobed }
+  Advice { order: :advance(plan), reason: :all_clear }
+}
+
+// The section that has closed the most is dealt with first.
+fn answer_hold(book: Logbook) -> Advice? {
+  claim (result is not none) == is_on_hold(book)
+  claim result?.order is not some(:advance(_))
+
+  accelerating = book.section_indexes().filter(index => book.markers[index].is_accelerating())
+  for section in accelerating.sorted_by(index => -book.markers[index].latest().microns) {
+    if next_remedy(book, section) is some(remedy) {
+      return Advice { order: :reinforce(section, remedy), reason: :accelerating(section) }
+    }
+  }
+
+  if book.markers.find_where(marker => marker.is_accelerating()) is some(section) {
+    return read_because(:awaiting_effect(section))
+  }
+
+  read_because(:overdue(try book.markers.find_where(marker => marker.is_overdue(book.hour))))
+}
+
+// The lightest unused remedy that makes up what a section is known to lack. It's none while the
+// last one hasn't had the three readings that it takes to judge it.
+fn next_remedy(book: Logbook, index: Size) -> Remedy? {
+  if book.reinforcements_of(index).last() is some(latest) {
+    if book.markers[index].readings.count(reading => reading.hour >= latest.hour) < 3 {
+      return none
+    }
+  }
+
+  section = book.sections[index]
+  shortfall = book.worst_ground(section).load(section.length) - book.strength(index)
+  Remedy.all.first_where(
+    remedy => remedy.strength >= shortfall and not book.has_remedy(index, remedy)
+  )
+}
+
+// Something short of a hold that another reading would clear up.
+fn doubt(book: Logbook) -> Reason? {
+  for index, marker in book.markers {
+    match trend_of(marker) {
+      :creeping => return :not_settling(index)
+      :too_early if needs_watching(book, index) => return :no_trend_yet(index)
+      else => {}
+    }
+  }
+
+  none
+}
+
+fn needs_watching(book: Logbook, index: Size) -> Bool {
+  is_weak = book.worst_ground(book.sections[index]).rock.is_weak
+  hours_unread = book.hour - book.markers[index].latest().hour
+  book.meters_left() == 0
+    or planning.is_too_light(book, index)
+    or (is_weak and hours_unread >= watching_hours)
+}

@@ -1,0 +1,35 @@
+import ./helpers { dig, drive_after, up_to_the_schist }
+
+fn advice_after(orders: [Order]) -> Advice {
+  advise(drive_after(orders).book) else panic("the tunnel is finished")
+}
+
+test "it begins with a probe, and then a round" {
+  expect advice_after([]) == Advice { order: :probe, reason: :unprobed }
+  expect advice_after([:probe]) == Advice { order: dig(4, :shotcrete), reason: :all_clear }
+}
+
+test "a reading comes before a round that would make it late" {
+  rounds = List.filled(5, dig(4, :shotcrete))
+  expect advice_after([Order.probe] + rounds[..3]).reason == :all_clear
+  expect advice_after([Order.probe] + rounds[..4]) == read_because(:falling_due(0))
+  expect advice_after([Order.probe] + rounds) == read_because(:overdue(0))
+}
+
+test "a light section is watched, reinforced, and holds the face until it's seen to slow" {
+  orders: List<Order> = [
+    :probe, dig(4, :spot_bolts), :read_markers, :read_markers, :reinforce(0, :long_bolts),
+    :read_markers,
+  ]
+  expect advice_after(orders[..2]) == read_because(:no_trend_yet(0))
+  expect advice_after(orders[..4]) == Advice { order: orders[4], reason: :accelerating(0) }
+  expect advice_after(orders[..5]) == read_because(:awaiting_effect(0))
+  expect advice_after(orders).reason == :all_clear
+}
+
+test "the section that has closed the most comes first, with a remedy that's strong enough" {
+  orders = up_to_the_schist()[..4]
+    + [dig(3, :spot_bolts), dig(6, :spot_bolts)]
+    + List.filled(8, Order.read_markers)
+  expect advice_after(orders).order == :reinforce(5, :new_lining)
+}
