@@ -51,7 +51,8 @@ pub fn advise(book: Logbook) -> Advice? {
   if doubt(book) is some(reason) { return read_because(reason) }
   if book.meters_left() == 0 { return none }
   next = move_on(book)
-  falling_due = book.markers.find_where(marker => marker.is_overdue(book.hour + next.order.hours()))
+  next_reading = book.hour + next.order.hours() + Order.read_markers.hours()
+  falling_due = book.markers.find_where(marker => marker.is_overdue(next_reading))
   if falling_due is some(section) { read_because(:falling_due(section)) } else { next }
 }
 

@@ -11,8 +11,8 @@ test "it begins with a probe, and then a round" {
 
 test "a reading comes before a round that would make it late" {
   rounds = List.filled(5, dig(4, :shotcrete))
-  expect advice_after([Order.probe] + rounds[..3]).reason == :all_clear
-  expect advice_after([Order.probe] + rounds[..4]) == read_because(:falling_due(0))
+  expect advice_after([Order.probe] + rounds[..2]).reason == :all_clear
+  expect advice_after([Order.probe] + rounds[..3]) == read_because(:falling_due(0))
   expect advice_after([Order.probe] + rounds) == read_because(:overdue(0))
 }
 

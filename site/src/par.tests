@@ -1,0 +1,29 @@
+import ./mountain { MountainNumber }
+import ./support { Plan }
+
+test "the advice gets through any mountain without a cave-in or a late reading" (
+  number: MountainNumber,
+) {
+  set_time_limit(120s)
+  var played = Drive(Mountain(number))
+  follow_advice(edit played)
+  expect played.caved_in is none and played.book.face == 120
+  for marker in played.book.markers {
+    expect every i in 1..marker.readings.size {
+      marker.readings[i].hour - marker.readings[i - 1].hour <= 24
+    }
+  }
+}
+
+test "the advice recovers from any one round, however rash" (
+  number: MountainNumber,
+  mistake: Plan,
+  after: u8,
+) {
+  set_time_limit(120s)
+  var played = Drive(Mountain(number))
+  for _ in 0..after % 80 { played.carry_out((advise(played.book) else break).order) }
+  played.carry_out(:advance(mistake))
+  follow_advice(edit played)
+  expect played.caved_in is none and played.book.face == 120
+}
