@@ -1,0 +1,30 @@
+.cross-section { padding: 0; overflow: hidden }
+svg { display: block; width: 100% }
+text { text-anchor: middle; user-select: none }
+
+.contact { fill: none; stroke: light-dark(#3d4852, #c5d0da); stroke-dasharray: 5 5; stroke-opacity: 0.7 }
+.band-label { fill: var(--foreground); font-size: 12px; font-style: italic }
+.core { fill: none; stroke: light-dark(#17222b, #e6edf2); stroke-width: 1.2 }
+.tick { stroke: var(--muted-foreground) }
+.distance { fill: var(--muted-foreground); font-size: 11px }
+
+.legend {
+  display: flex;
+  flex-wrap: wrap;
+  justify-content: center;
+  gap: 4px 14px;
+  margin: 0;
+  padding: 2px 12px 10px;
+  color: var(--muted-foreground);
+  font-size: 0.75rem;
+  list-style: none;
+}
+
+.legend li { display: flex; align-items: center; gap: 5px; margin: 0 }
+.legend svg { width: auto; height: 14px; border-radius: 3px }
+
+@media (prefers-reduced-motion: no-preference) {
+  .meter { animation: appear 0.3s backwards }
+}
+
+@keyframes appear { from { opacity: 0 } }

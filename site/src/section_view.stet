@@ -1,0 +1,123 @@
+// The cross-section through the mountain.
+import extra/zoomable { Zoomable }
+import ./ground { Band, Ground, Rock, bands_of, tunnel_length }
+import ./outlook { Meter }
+import ./rock_patch { RockPatch }
+import ./scene { x_of }
+import ./scenery
+import ./session
+
+const core_radius = 8
+
+pub view CrossSection() {
+  live skyline = scene.skyline(session.number)
+
+  <section class="panel cross-section" aria-label="Cross-section">
+    <Zoomable label="Cross-section of the mountain" most={4.0}>
+      <svg viewBox="0 0 {scene.width} {scene.height}">
+        <scenery.Backdrop/>
+        <clipPath id="mountain"><path d={@skyline}/></clipPath>
+        <g clip-path="url(#mountain)"><LikelyRock/></g>
+        <scenery.Snow skyline={@skyline}/>
+        <SeenRock/>
+        <scenery.Rig face={session.book.face}/>
+        <Scale/>
+      </svg>
+    </Zoomable>
+    <Legend/>
+  </section>
+}
+
+// The whole mountain is drawn as inferred, even above and below the finished tunnel.
+view LikelyRock() {
+  live structure = scene.mapped_structure(session.number)
+  live bands = bands_of(session.likely.map(meter => meter.ground))
+
+  <g class="likely">
+    for band in @bands key band.from {
+      outline = scene.outline(band, @structure)
+      <g class="band" data-rock={band.ground.rock} data-evidence="inferred">
+        <polygon class="color" points={outline}/>
+        <polygon class="hatching" points={outline}/>
+        if band.ground.is_wet { <polygon class="water" points={outline}/> }
+        if band.from > 0 {
+          <polyline class="contact" points={scene.contact(band.from, @structure).join(" ")}/>
+        }
+      </g>
+    }
+    for band in @bands key band.from {
+      <BandLabel band={band} lean={@structure.lean} is_guess={band.from >= session.book.seen.size}/>
+    }
+  </g>
+}
+
+view BandLabel(band: Band, lean: F64, is_guess: Bool) {
+  if band.thickness() >= 3 {
+    <text
+      class="band-label"
+      x={F64(x_of(band.from) + x_of(band.to)) / 2.0 - lean * 28.0}
+      y={scene.base - 8}
+    >
+      {band.ground.rock.label}
+      if is_guess { "?" }
+    </text>
+  }
+}
+
+// Only the tunnel's own walls and the probe's core are drawn as known.
+view SeenRock() {
+  <g class="seen">
+    for at, meter in session.likely key at {
+      if meter.evidence == :inferred { continue }
+      depth = if meter.evidence == :dug { scene.exposed_depth } else { core_radius }
+      <g class="meter" style.animation-delay="{max(at - session.book.face, 0) * 30}ms">
+        <RockPatch
+          meter={meter}
+          x={x_of(at)}
+          y={scene.axis - depth}
+          width={scene.pixels_per_meter}
+          height={depth * 2}
+        />
+      </g>
+    }
+  </g>
+  <rect
+    class="core"
+    x={x_of(session.book.face)}
+    y={scene.axis - core_radius}
+    width={session.book.probed_ahead().size * scene.pixels_per_meter}
+    height={core_radius * 2}
+  />
+}
+
+view Scale() {
+  for meter in 0..=tunnel_length by 10 {
+    <path class="tick" d="M {x_of(meter)} {scene.base} v 5"/>
+    <text class="distance" x={x_of(meter)} y={scene.base + 19}>"{meter} m"</text>
+  }
+}
+
+view Legend() {
+  <ul class="legend" aria-label="Legend">
+    for rock in Rock.all {
+      <Swatch meter={Meter { ground: Ground { rock }, evidence: :dug }} label={rock.label}/>
+    }
+    <Swatch
+      meter={Meter { ground: Ground { rock: :gneiss, is_wet: true }, evidence: :dug }}
+      label="Wet"
+    />
+    <Swatch
+      meter={Meter { ground: Ground { rock: :schist }, evidence: :inferred }}
+      label="Hatched rock is inferred"
+    />
+  </ul>
+}
+
+view Swatch(meter: Meter, label: Str) {
+  <li>
+    <svg viewBox="0 6 30 16" aria-hidden="true">
+      <RockPatch meter={meter} x={0} y={6} width={30} height={16}/>
+    </svg>
+    {label}
+  </li>
+}
