@@ -53,6 +53,27 @@ html, body { background: var(--sidebar) }
 }
 
 .panel p { margin: 0 }
+.panel > header { display: flex; align-items: center; justify-content: space-between; gap: 8px; min-height: 28px }
+
+.desk { display: grid; grid-template-columns: 3fr 4.2fr 4.8fr; gap: 12px }
+.desk > .panel { display: flex; flex-direction: column; gap: 10px }
+
+.figures { display: flex; flex-wrap: wrap; gap: 4px 28px; margin: 0 }
+.figures dd { margin: 0; font-size: 1.05rem; font-weight: 600; font-variant-numeric: tabular-nums }
+
+.hours { font-weight: 400; opacity: 0.8; white-space: nowrap }
+
+.numeral {
+  display: inline-block;
+  min-width: 2.2em;
+  border: 1px solid var(--input);
+  border-radius: 4px;
+  background: var(--support);
+  color: var(--on-support);
+  font-size: 0.75rem;
+  font-weight: 700;
+  text-align: center;
+}
 
 /* The layers of any piece of rock. Their patterns are in scenery.stet. */
 svg .color { fill: var(--rock) }

@@ -1,13 +1,29 @@
 // A tunneling console, in which probes ahead and markers behind guide each advance.
+import ./ground { tunnel_length }
+import ./planner_view { Planner }
 import ./scenery { Patterns }
 import ./section_view { CrossSection }
 import ./session
+import ./wording
 
 view Page() {
   <main class="console">
     <Patterns/>
-    <header><h1>"Ahead of the Tunnel Face"</h1></header>
+    <Masthead/>
     <CrossSection/>
-    <button on.click={session.give(:probe)}>"Drill a probe"</button>
+    <div class="desk">
+      <Planner/>
+    </div>
   </main>
+}
+
+view Masthead() {
+  <header>
+    <h1>"Ahead of the Tunnel Face"</h1>
+    <dl class="figures">
+      <div><dt>"Face"</dt><dd>"{session.book.face} of {tunnel_length} m"</dd></div>
+      <div><dt>"Site clock"</dt><dd>{wording.clock(session.book.hour)}</dd></div>
+      <div><dt>"Time used"</dt><dd>"{session.book.hour} h"</dd></div>
+    </dl>
+  </header>
 }

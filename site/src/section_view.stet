@@ -6,6 +6,7 @@ import ./rock_patch { RockPatch }
 import ./scene { x_of }
 import ./scenery
 import ./session
+import ./tunnel_view { Tunnel }
 
 const core_radius = 8
 
@@ -20,6 +21,7 @@ pub view CrossSection() {
         <g clip-path="url(#mountain)"><LikelyRock/></g>
         <scenery.Snow skyline={@skyline}/>
         <SeenRock/>
+        <Tunnel/>
         <scenery.Rig face={session.book.face}/>
         <Scale/>
       </svg>

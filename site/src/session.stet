@@ -1,12 +1,25 @@
-// The drive that's under way.
+// The drive that's under way, and the round that's being planned.
 import ./drive { Drive, Order }
+import ./ground { RoundLength }
 import ./mountain { Mountain }
 import ./outlook
+import ./support { Plan, Support }
 
 var current = Drive(Mountain(1))
+var chosen_plan = Plan { length: 4, support: :shotcrete }
 
 pub live number = @current.mountain.number
 pub live book = @current.book
 pub live likely = outlook.cross_section(@book, @current.mountain.forecast)
+
+// The last round is cut short at the far portal, and after that there's none to plan.
+pub live plan = RoundLength.of(min(@chosen_plan.length, @book.meters_left()))
+  .map(length => Plan { ..@chosen_plan, length })
+
+pub fn choose_length(length: RoundLength) { @chosen_plan.length = length }
+
+pub fn choose_support(support: Support) { @chosen_plan.support = support }
+
+pub fn can_give(order: Order) -> Bool { @current.caved_in is none and order.is_possible(@book) }
 
 pub fn give(order: Order) { @current.carry_out(order) }

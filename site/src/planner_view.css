@@ -1,0 +1,35 @@
+.prospect { display: grid; flex: 1; grid-template-columns: 132px 1fr; align-items: center; gap: 14px }
+.figures-ahead { display: grid; gap: 4px }
+
+/* These keep room for two lines, so that the buttons below stay where they are. */
+.expected { min-height: 2lh }
+.caution { min-height: 2lh; font-size: 0.8rem }
+
+.bar { display: grid; grid-template-columns: 4.2em 1fr 1.4em; align-items: center; gap: 6px; font-size: 0.8rem }
+.track { height: 10px; border-radius: 5px; background: var(--secondary) }
+
+.fill {
+  display: block;
+  height: 100%;
+  border: 1px solid var(--input);
+  border-radius: 5px;
+  background: var(--rock, var(--support));
+  transition: width 0.2s;
+}
+
+.lengths { display: flex; width: 100% }
+.lengths button { flex: 1; padding-inline: 0 }
+.classes { display: grid; grid-template-columns: repeat(4, 1fr); gap: 6px }
+
+.classes button {
+  display: grid;
+  place-content: center;
+  justify-items: center;
+  gap: 3px;
+  padding: 7px 0 5px;
+  border: 1px solid var(--border);
+  border-radius: var(--radius);
+  font-size: 0.78rem;
+}
+
+.classes [aria-pressed="true"] { border-color: var(--ring); background: var(--selected); box-shadow: 0 0 0 1px var(--ring) }

@@ -1,0 +1,106 @@
+// The panel in which the next round's length and support are chosen.
+import icons { Icon }
+import ./face_view { FacePicture }
+import ./ground { longest_round }
+import ./order_button { OrderButton }
+import ./outlook { Meter }
+import ./session
+import ./support { Plan, Support }
+import ./wording
+
+// The load and the strength are drawn as bars, on a scale that ends here.
+const full_bar = 60
+
+pub view Planner() {
+  <section class="panel planner">
+    <header>
+      <h2>"Ahead · the next round"</h2>
+      <OrderButton order={:probe} class="small">
+        <Icon name={icons.drill}/>"Drill a probe"
+      </OrderButton>
+    </header>
+    if session.plan is some(plan) {
+      <Prospect plan={plan}/>
+      <Choices plan={plan}/>
+      <OrderButton order={:advance(plan)} class="advance">
+        <Icon name={icons.pickaxe}/>
+        {wording.command(:advance(plan))}
+      </OrderButton>
+    } else {
+      <p class="empty">"Daylight! There's no more rock to dig."</p>
+    }
+  </section>
+}
+
+// What the round is likely to meet, and how its support would measure up.
+view Prospect(plan: Plan) {
+  live face = session.book.face
+  live meters = session.likely[@face..@face + plan.length].map(meter => meter.ground)
+  live worst = ground.worst(@meters, plan.length)
+  live unprobed = max(plan.length - session.book.probed_ahead().size, 0)
+  live load = @worst.load(plan.length)
+
+  <div class="prospect">
+    <FacePicture
+      meter={Meter { ground: @worst, evidence: if @unprobed > 0 { :inferred } else { :probed } }}
+      support={plan.support}
+    />
+    <div class="figures-ahead">
+      <p class="expected">
+        <strong>"{wording.stretch(@face, @face + plan.length)}: "</strong>
+        if @unprobed > 0 {
+          "{@worst.noun()} is inferred, with {@unprobed} m unprobed."
+        } else {
+          "the worst that the probe found is {@worst.noun()}."
+        }
+      </p>
+      <Bar
+        label={if @unprobed > 0 { "Load?" } else { "Load" }}
+        points={@load}
+        data-rock={@worst.rock}
+      />
+      <Bar label="Strength" points={plan.support.strength} data-support={plan.support}/>
+      <p class="caution danger">
+        if @load > plan.support.strength { "Too light for this load. " }
+        if plan.length > @worst.rock.span {
+          <span class="warning">"Over {@worst.rock.span} m loosens {@worst.rock.noun}."</span>
+        }
+      </p>
+    </div>
+  </div>
+}
+
+view Bar(label: Str, points: Int, ...div) {
+  <div class="bar" ...>
+    <span>{label}</span>
+    <span class="track"><span class="fill" style.width="{points * 100 / full_bar}%"></span></span>
+    <b>"{points}"</b>
+  </div>
+}
+
+view Choices(plan: Plan) {
+  <div class="segmented lengths" role="group" aria-label="Length of the round">
+    for length in 1..=longest_round {
+      <button
+        aria-pressed={length == plan.length}
+        disabled={length > session.book.meters_left()}
+        on.click={session.choose_length(length)}
+      >
+        "{length} m"
+      </button>
+    }
+  </div>
+  <div class="classes" role="group" aria-label="Initial support">
+    for support in Support.all {
+      <button
+        class="plain"
+        aria-label="Class {support.numeral}, {support.label}"
+        aria-pressed={support == plan.support}
+        on.click={session.choose_support(support)}
+      >
+        <span class="numeral" data-support={support}>{support.numeral}</span>
+        {support.label}
+      </button>
+    }
+  </div>
+}

@@ -1,0 +1,40 @@
+import test_tabs { css, open_tab }
+
+with test_tabs
+
+test "a round is dug as it was chosen, in the time that its button gave" {
+  tab = open_tab("/")
+  tab.click("Advance 4 m with class II")
+  tab.click("3 m")
+  tab.click("Class IV, Steel arches")
+  expect tab.texts(css(".advance .hours")) == ["13 h"]
+  tab.click("Advance 3 m with class IV")
+  expect tab.texts(css("header .figures dd"))[..3] == ["7 of 120 m", "Day 2, 03:00", "21 h"]
+  expect tab.texts(css(".support-class")) == ["II", "IV"]
+  expect tab.attribute(css(".dug[data-support=arches] .bore"), "x") == "136"
+  expect tab.attribute(css(".dug[data-support=arches] .bore"), "width") == "27"
+  expect tab.count(css(".seen [data-evidence=dug]")) == 7 and tab.count(css(".seen .patch")) == 7
+}
+
+test "the face is hatched while any of the round is unprobed" {
+  tab = open_tab("/")
+  expect tab.texts(css(".expected")) == ["0–4 m: gneiss is inferred, with 4 m unprobed."]
+  tab.click("Drill a probe")
+  expect tab.is_disabled("Drill a probe")
+  for _ in 0..4 { tab.click("Advance 4 m with class II") }
+  expect tab.texts(css(".expected")) == ["16–20 m: the worst that the probe found is schist."]
+  expect tab.count(css(".face .hatching")) == 0
+  tab.click("5 m")
+  expect tab.texts(css(".expected")) == ["16–21 m: schist is inferred, with 1 m unprobed."]
+  expect tab.count(css(".face .hatching")) == 1
+}
+
+test "a longer round raises the load until the class is too light" {
+  tab = open_tab("/")
+  expect tab.texts(css(".bar b")) == ["20", "24"]
+  tab.click("5 m")
+  expect tab.texts(css(".caution")) == ["Over 4 m loosens gneiss."]
+  tab.click("6 m")
+  expect tab.texts(css(".bar b")) == ["26", "24"]
+  expect tab.texts(css(".caution")) == ["Too light for this load. Over 4 m loosens gneiss."]
+}

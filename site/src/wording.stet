@@ -1,0 +1,25 @@
+// How the page writes times, places and orders.
+import ./drive { Order }
+import ./logbook { section_name }
+
+// Work begins at six in the morning of day 1.
+const first_hour = 6
+
+pub fn clock(hour: Int) -> Text {
+  since_midnight = hour + first_hour
+  "Day {since_midnight / 24 + 1}, {(since_midnight % 24).zero_pad(2)}:00"
+}
+
+pub fn stretch(from: Int, to: Int) -> Text { "{from}–{to} m" }
+
+pub fn command(order: Order) -> Text {
+  match order {
+    :probe => "Drill a probe"
+    :read_markers => "Read the markers"
+    :advance(plan) => "Advance {plan.length} m with class {plan.support.numeral}"
+    :reinforce(section, remedy) => "{remedy.label} for {section_name(section)}"
+  }
+}
+
+expect clock(0) == "Day 1, 06:00"
+expect clock(18) == "Day 2, 00:00"
