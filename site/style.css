@@ -57,6 +57,7 @@ html, body { background: var(--sidebar) }
 
 .desk { display: grid; grid-template-columns: 3fr 4.2fr 4.8fr; gap: 12px }
 .desk > .panel { display: flex; flex-direction: column; gap: 10px }
+.desk .empty { flex: 1; align-content: center }
 
 .figures { display: flex; flex-wrap: wrap; gap: 4px 28px; margin: 0 }
 .figures dd { margin: 0; font-size: 1.05rem; font-weight: 600; font-variant-numeric: tabular-nums }

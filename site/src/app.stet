@@ -1,4 +1,5 @@
 // A tunneling console, in which probes ahead and markers behind guide each advance.
+import ./creep_view { CreepPanel }
 import ./ground { tunnel_length }
 import ./planner_view { Planner }
 import ./scenery { Patterns }
@@ -13,6 +14,7 @@ view Page() {
     <CrossSection/>
     <div class="desk">
       <Planner/>
+      <CreepPanel/>
     </div>
   </main>
 }

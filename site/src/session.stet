@@ -1,4 +1,5 @@
 // The drive that's under way, and the round that's being planned.
+import ./creep
 import ./drive { Drive, Order }
 import ./ground { RoundLength }
 import ./mountain { Mountain }
@@ -7,10 +8,19 @@ import ./support { Plan, Support }
 
 var current = Drive(Mountain(1))
 var chosen_plan = Plan { length: 4, support: :shotcrete }
+var chosen_section: Size? = none
 
 pub live number = @current.mountain.number
 pub live book = @current.book
 pub live likely = outlook.cross_section(@book, @current.mountain.forecast)
+pub live trends = @book.markers.map(creep.trend_of)
+
+// The section whose chart is shown.
+pub live selected = @chosen_section else @most_telling
+
+// The newest section that has a fit, or else the one that's nearest to having one.
+live most_telling =
+  @trends.find_last_where(trend => trend != :too_early) else @book.section_indexes().first()
 
 // The last round is cut short at the far portal, and after that there's none to plan.
 pub live plan = RoundLength.of(min(@chosen_plan.length, @book.meters_left()))
@@ -22,4 +32,9 @@ pub fn choose_support(support: Support) { @chosen_plan.support = support }
 
 pub fn can_give(order: Order) -> Bool { @current.caved_in is none and order.is_possible(@book) }
 
-pub fn give(order: Order) { @current.carry_out(order) }
+pub fn select(section: Size) { @chosen_section = section }
+
+pub fn give(order: Order) {
+  @current.carry_out(order)
+  if order is :advance(_) { @chosen_section = none }
+}

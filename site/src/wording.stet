@@ -12,6 +12,16 @@ pub fn clock(hour: Int) -> Text {
 
 pub fn stretch(from: Int, to: Int) -> Text { "{from}–{to} m" }
 
+pub fn measure(amount: F64?, unit: Str) -> Text {
+  known = amount else return "–"
+  "{known.to_fixed(1)} {unit}"
+}
+
+pub fn due(hours_left: Int) -> Text {
+  if hours_left < 0 { return "{-hours_left} h overdue" }
+  if hours_left == 0 { "now" } else { "in {hours_left} h" }
+}
+
 pub fn command(order: Order) -> Text {
   match order {
     :probe => "Drill a probe"
@@ -21,5 +31,6 @@ pub fn command(order: Order) -> Text {
   }
 }
 
+expect due(0) == "now"
 expect clock(0) == "Day 1, 06:00"
 expect clock(18) == "Day 2, 00:00"

@@ -1,0 +1,12 @@
+.chart { display: block; width: 100%; margin-block: auto }
+text { fill: var(--muted-foreground); font-size: 11px }
+.y-label { text-anchor: end }
+.x-label, .now { text-anchor: middle }
+.rule { stroke: var(--border) }
+.future { fill: var(--secondary); fill-opacity: 0.7 }
+.remedy { stroke: var(--warning-mark); stroke-width: 1.5 }
+.remedy-label { fill: var(--warning) }
+.limit { stroke: var(--destructive); stroke-dasharray: 4 4 }
+.limit-label { fill: var(--destructive) }
+.fit { fill: none; stroke: var(--trend); stroke-width: 2.5; stroke-linecap: round }
+.reading { fill: var(--foreground); stroke: var(--card) }

@@ -1,0 +1,35 @@
+import test_tabs { BrowserTab, css, open_tab }
+
+with test_tabs
+
+fn figures(tab: BrowserTab) -> List<Text> { tab.texts(css(".creep dd")) }
+
+// Behind class II, this wall moves 400, 377, 355 and 335 microns in its first four hours.
+test "three readings give a fit, which is drawn through them" {
+  tab = open_tab("/")
+  expect tab.is_disabled("Read the markers")
+  tab.click("Advance 4 m with class II")
+  expect figures(tab) == ["0.0 mm", "–", "–", "in 24 h"]
+  tab.click("Read the markers")
+  expect tab.texts(css(".creep .trend")) == ["Too early"] and tab.count(css(".fit")) == 0
+  tab.click("Read the markers")
+  expect tab.texts(css(".creep .trend")) == ["Settling"]
+  expect figures(tab) == ["1.5 mm", "8.3 mm/day", "7.0 mm", "in 24 h"]
+
+  // The axes end at 24 h and 8 mm, so an hour is 17.3 pixels and a millimeter is 17.
+  expect tab.texts(css(".x-label")).last() == "24 h" and tab.texts(css(".y-label")).last() == "8 mm"
+  expect tab.attribute(css(".reading:last-of-type"), "cx") == "117.3"
+  expect tab.attribute(css(".reading:last-of-type"), "cy") == "127.1"
+  expect tab.attribute(css(".fit"), "points")?.contains(" 117.3,127.1 ") == true
+}
+
+test "the chart of a later section starts when that was dug" {
+  tab = open_tab("/")
+  for _ in 0..5 { tab.click("Advance 4 m with class II") }
+  expect figures(tab).last() == "8 h overdue" and tab.is_disabled("Previous section")
+  for _ in 0..4 { tab.click("Next section") }
+  tab.click("Read the markers")
+  expect tab.texts(css(".creep h3")) == ["S5 16–20 m, class II in schist"]
+  expect tab.is_disabled("Next section")
+  expect tab.attribute(css(".reading:last-of-type"), "cx") == "82.7"
+}
