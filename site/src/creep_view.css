@@ -4,6 +4,8 @@ h3 small { color: var(--muted-foreground); font-size: 0.85rem; font-weight: 400 
 .plot { display: flex; flex: 1 }
 .figures { justify-content: space-between; column-gap: 12px }
 .figures dd { font-size: 0.95rem }
+.remedies { display: flex; flex-wrap: wrap; gap: 6px }
+.remedies :global(button) { flex: auto; padding-inline: 6px }
 
 .trend {
   padding: 2px 9px;

@@ -6,6 +6,7 @@ import ./logbook { section_name }
 import ./marker { Marker }
 import ./order_button { OrderButton }
 import ./session
+import ./support { Remedy }
 import ./wording
 
 pub view CreepPanel() {
@@ -40,6 +41,18 @@ view SectionCreep(index: Size) {
     />
   </div>
   <Figures watched={@watched} curve={@curve}/>
+  <Remedies index={index}/>
+}
+
+view Remedies(index: Size) {
+  <div class="remedies" role="group" aria-label="Reinforce this section">
+    for remedy in Remedy.all {
+      <OrderButton order={:reinforce(index, remedy)} class="small">
+        if session.book.has_remedy(index, remedy) { <Icon name={icons.check}/> }
+        "{remedy.label} +{remedy.strength}"
+      </OrderButton>
+    }
+  </div>
 }
 
 view Heading(index: Size) {

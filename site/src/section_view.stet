@@ -1,12 +1,13 @@
 // The cross-section through the mountain.
 import extra/zoomable { Zoomable }
+import ./creep { Trend }
 import ./ground { Band, Ground, Rock, bands_of, tunnel_length }
 import ./outlook { Meter }
 import ./rock_patch { RockPatch }
 import ./scene { x_of }
 import ./scenery
 import ./session
-import ./tunnel_view { Tunnel }
+import ./tunnel_view { Lamp, Tunnel }
 
 const core_radius = 8
 
@@ -112,6 +113,17 @@ view Legend() {
       meter={Meter { ground: Ground { rock: :schist }, evidence: :inferred }}
       label="Hatched rock is inferred"
     />
+    for trend in Trend.all {
+      <li>
+        <svg viewBox="-7 -7 14 14" aria-hidden="true"><Lamp trend={trend}/></svg>{trend.label}
+      </li>
+    }
+    <li>
+      <svg viewBox="-9 -9 18 18" aria-hidden="true">
+        <Lamp trend={:too_early} is_overdue={true}/>
+      </svg>
+      "Overdue"
+    </li>
   </ul>
 }
 

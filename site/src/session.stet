@@ -36,5 +36,8 @@ pub fn select(section: Size) { @chosen_section = section }
 
 pub fn give(order: Order) {
   @current.carry_out(order)
+
+  // The chart stays on a section that's been reinforced, until the face moves on.
+  if order is :reinforce(section, _) { @chosen_section = section }
   if order is :advance(_) { @chosen_section = none }
 }

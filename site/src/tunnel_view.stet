@@ -1,11 +1,13 @@
 // The finished sections in the cross-section, each with its support and its marker.
-import ./logbook { Section }
+import ./creep { Trend }
+import ./logbook { Section, section_name }
 import ./scene { x_of }
 import ./session
+import ./support { Remedy }
 
 pub view Tunnel() {
   for index, section in session.book.sections key index {
-    <DugSection section={section}/>
+    <DugSection index={index} section={section}/>
   }
   if session.plan is some(plan) {
     <rect
@@ -18,14 +20,51 @@ pub view Tunnel() {
   }
 }
 
-view DugSection(section: Section) {
+view DugSection(index: Size, section: Section) {
   live left = x_of(section.from)
   live width = section.length * scene.pixels_per_meter
   live middle = F64(@left) + F64(@width) / 2.0
+  live is_overdue = session.book.markers[index].is_overdue(session.book.hour)
 
-  <g class="dug" data-support={section.support}>
+  <g class="dug" data-support={section.support} on.click={session.select(index)}>
     <rect class="bore" x={@left} y={scene.roof} width={@width} height={scene.floor - scene.roof}/>
     <rect class="lining" x={@left} y={scene.roof} width={@width} height="11"/>
     <text class="support-class" x={@middle} y={scene.roof + 9}>{section.support.numeral}</text>
+    for added in session.book.reinforcements_of(index) key added.remedy {
+      <path class="added" data-remedy={added.remedy} d={remedy_path(added.remedy, section)}/>
+    }
+    <g transform="translate({@middle} {scene.axis + 5})">
+      <Lamp trend={session.trends[index]} is_overdue={@is_overdue}/>
+    </g>
+    if session.selected == index {
+      <g class="flag" transform="translate({@middle} {scene.axis - scene.exposed_depth - 2})">
+        <path d="M 0 0 l -5 -6 h -11 v -16 h 32 v 16 h -11 z"/>
+        <text y="-10">{section_name(index)}</text>
+      </g>
+    }
   </g>
+}
+
+fn remedy_path(remedy: Remedy, section: Section) -> Text {
+  (left, right) = (x_of(section.from) + 1, x_of(section.to()) - 1)
+  match remedy {
+    :long_bolts =>
+      "M {left + 4} {scene.roof} " + "v -13 m {scene.pixels_per_meter} 13 ".repeat(section.length)
+    :closed_ring => "M {left} {scene.floor + 3} H {right}"
+    :new_lining => "M {left} {scene.roof - 1} H {right} V {scene.floor - 1} H {left} z"
+  }
+}
+
+// Each trend has a sign as well as a color.
+table sign(trend: Trend) -> Str {
+  :accelerating => "M 0 -6 L 5.5 4 H -5.5 z"
+  :creeping     => "M -4 -4 h 8 v 8 h -8 z"
+  :too_early    => "M -4 -1.5 h 8 v 3 h -8 z"
+  :settling     => "M 0 5 L 4.5 -3.5 H -4.5 z"
+  :settled      => "M -3.5 0 a 3.5 3.5 0 0 0 7 0 a 3.5 3.5 0 0 0 -7 0"
+}
+
+pub view Lamp(trend: Trend, is_overdue: Bool = false) {
+  <path class="lamp" data-trend={trend} d={sign(trend)}/>
+  if is_overdue { <circle class="overdue" r="8"/> }
 }
