@@ -21,6 +21,17 @@ pub type Reason =
   | unprobed
   | all_clear
 
+// The section that has gone wrong, if the advice is about one.
+pub fn Reason.troubled_section(self) -> Size? {
+  match self {
+    :accelerating(section)
+      | :awaiting_effect(section)
+      | :overdue(section)
+      | :not_settling(section) => section
+    else => none
+  }
+}
+
 pub data Advice { order: Order, reason: Reason }
 
 // Whether the face should stand still.

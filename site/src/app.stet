@@ -1,4 +1,6 @@
 // A tunneling console, in which probes ahead and markers behind guide each advance.
+import widgets/dialog
+import ./advice_view { AdvicePanel }
 import ./creep_view { CreepPanel }
 import ./ground { tunnel_length }
 import ./planner_view { Planner }
@@ -13,9 +15,11 @@ view Page() {
     <Masthead/>
     <CrossSection/>
     <div class="desk">
+      if session.recommended is some(advice) { <AdvicePanel advice={advice}/> }
       <Planner/>
       <CreepPanel/>
     </div>
+    <dialog.ConfirmDialog/>
   </main>
 }
 

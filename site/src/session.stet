@@ -1,6 +1,9 @@
 // The drive that's under way, and the round that's being planned.
+import widgets/dialog
+import ./advice { advise }
 import ./creep
 import ./drive { Drive, Order }
+import ./explanation
 import ./ground { RoundLength }
 import ./mountain { Mountain }
 import ./outlook
@@ -14,9 +17,11 @@ pub live number = @current.mountain.number
 pub live book = @current.book
 pub live likely = outlook.cross_section(@book, @current.mountain.forecast)
 pub live trends = @book.markers.map(creep.trend_of)
+pub live recommended = advise(@book)
+pub live is_on_hold = advice.is_on_hold(@book)
 
 // The section whose chart is shown.
-pub live selected = @chosen_section else @most_telling
+pub live selected = @chosen_section else @recommended?.reason.troubled_section() else @most_telling
 
 // The newest section that has a fit, or else the one that's nearest to having one.
 live most_telling =
@@ -34,7 +39,32 @@ pub fn can_give(order: Order) -> Bool { @current.caved_in is none and order.is_p
 
 pub fn select(section: Size) { @chosen_section = section }
 
-pub fn give(order: Order) {
+// She may advance during a hold, but not by accident.
+pub action give(order: Order) {
+  skip if running
+
+  if order is :advance(_) and @is_on_hold {
+    is_sure = await dialog.confirm(
+      "Advance against the hold?",
+      detail: explanation.alarms(@book).join(" "),
+      accept: "Advance anyway",
+      decline: "Keep holding",
+      is_destructive: true,
+    )
+    if not is_sure { return }
+  }
+
+  carry_out(order)
+}
+
+pub fn follow_advice() {
+  order = @recommended?.order else return
+  if order is :advance(advised) { @chosen_plan = advised }
+  @chosen_section = none
+  carry_out(order)
+}
+
+fn carry_out(order: Order) {
   @current.carry_out(order)
 
   // The chart stays on a section that's been reinforced, until the face moves on.

@@ -1,0 +1,21 @@
+[data-signal="hold"] { --signal: var(--destructive); --signal-soft: var(--destructive-soft) }
+[data-signal="look"] { --signal: var(--warning); --signal-soft: var(--warning-soft) }
+[data-signal="clear"] { --signal: var(--success); --signal-soft: var(--success-soft) }
+
+.panel.advice { background: linear-gradient(var(--signal-soft), var(--card) 60%) }
+.panel.advice[data-signal="hold"] { border-color: var(--signal) }
+
+.signal { display: flex; align-items: center; gap: 7px; color: var(--signal); font-weight: 700 }
+
+.signal::before {
+  width: 11px;
+  height: 11px;
+  border-radius: 50%;
+  background: currentColor;
+  box-shadow: 0 0 0 4px color-mix(in srgb, currentColor 20%, transparent);
+  content: "";
+}
+
+.words { display: grid; flex: 1; align-content: start; gap: 6px; min-height: 9.5em }
+h3 { margin: 0; font-size: 1.25rem }
+.alarm { display: flex; align-items: center; gap: 6px; font-weight: 600 }

@@ -1,0 +1,39 @@
+import test_tabs { BrowserTab, css, open_tab }
+
+with test_tabs
+
+fn headline(tab: BrowserTab) -> List<Text> { tab.texts(css(".advice :is(.signal, h3)")) }
+
+test "following the advice does what it says" {
+  tab = open_tab("/")
+  expect headline(tab) == ["Look first", "Drill a probe"]
+  tab.click("Follow the advice")
+  tab.click("1 m")
+  expect headline(tab) == ["Clear to advance", "Advance 4 m with class II"]
+  tab.click("Follow the advice")
+  expect tab.texts(css("header .figures dd"))[..3] == ["4 of 120 m", "Day 1, 19:00", "13 h"]
+}
+
+test "the squeezing schist holds the face, and then gets a heavier class" {
+  tab = open_tab("/")
+  for _ in 0..14 { tab.click("Follow the advice") }
+  expect headline(tab) == ["Hold the face", "Long bolts for S6"]
+  expect tab.texts(css(".alarm")) == ["Accelerating: S6."] and tab.texts(css(".flag")) == ["S6"]
+  for _ in 0..4 { tab.click("Follow the advice") }
+  expect headline(tab) == ["Clear to advance", "Advance 3 m with class IV"]
+  expect tab.has_text(css(".why"), "S7 showed that this band presses harder than it looks")
+  expect tab.count(css(".alarm")) == 0
+}
+
+test "an advance against a hold has to be confirmed" {
+  tab = open_tab("/")
+  for _ in 0..5 { tab.click("Advance 4 m with class II") }
+  expect headline(tab) == ["Hold the face", "Read the markers"]
+  tab.click("Advance 4 m with class II")
+  expect tab.has_text(css("dialog"), "Reading overdue: S1.")
+  tab.click("Keep holding")
+  expect tab.count(css(".dug")) == 5
+  tab.click("Advance 4 m with class II")
+  tab.click("Advance anyway")
+  expect tab.count(css(".dug")) == 6 and tab.texts(css(".alarm")) == ["Reading overdue: S1, S2."]
+}

@@ -1,0 +1,63 @@
+// Puts the reasons for the advice into words.
+import ./advice { Advice }
+import ./drive { probe_length }
+import ./logbook { Logbook, section_name }
+import ./planning
+
+pub fn explain(advice: Advice, book: Logbook) -> Text {
+  match advice.reason {
+    :accelerating(section) =>
+      "{section_name(section)} is closing faster than it was, so its support is losing."
+    :awaiting_effect(section) =>
+      "{section_name(section)} has been reinforced, but no reading has shown it slowing yet."
+    :overdue(section) =>
+      "Nobody knows what {section_name(section)} has done since its last reading."
+    :not_settling(section) => "The curve for {section_name(section)} doesn't level off safely yet. Another reading will sharpen it."
+    :no_trend_yet(section) => "{concern(section, book)} It takes three readings to show a trend."
+    :falling_due(section) =>
+      "Otherwise the reading of {section_name(section)} would be late by the end of the next job."
+    :unprobed => "A full round would go into rock that's only inferred. A probe shows the next {probe_length(book)} m, and any water in it."
+    :all_clear => all_clear(book)
+  }
+}
+
+fn concern(section: Size, book: Logbook) -> Text {
+  name = section_name(section)
+  if planning.is_too_light(book, section) {
+    return "{name} has less support than its rock calls for."
+  }
+
+  if book.meters_left() == 0 {
+    return "The tunnel can't be handed over until {name} is seen to settle."
+  }
+
+  "{name} is new, and in weak rock."
+}
+
+fn all_clear(book: Logbook) -> Text {
+  if planning.squeezed_section(book) is some(section) {
+    return "{section_name(section)} showed that this band presses harder than it looks, so go a class heavier."
+  }
+
+  "No marker shows acceleration, no reading is overdue, and the probe covers the whole round."
+}
+
+// A sentence for each kind of alarm that's holding the face.
+pub fn alarms(book: Logbook) -> List<Text> {
+  accelerating = book.section_indexes().filter(index => book.markers[index].is_accelerating())
+  overdue = book.section_indexes().filter(index => book.markers[index].is_overdue(book.hour))
+  var found = List<Text>()
+  if not accelerating.is_empty() { found.push("Accelerating: {names(accelerating)}.") }
+  if not overdue.is_empty() { found.push("Reading overdue: {names(overdue)}.") }
+  found
+}
+
+const most_names = 3
+
+fn names(sections: [Size]) -> Text {
+  listed = sections[..min(sections.size, most_names)].map(section_name).join(", ")
+  if sections.size > most_names { "{listed} and {sections.size - most_names} more" } else { listed }
+}
+
+expect names([0, 1, 4]) == "S1, S2, S5"
+expect names([0, 1, 4, 5, 6]) == "S1, S2, S5 and 2 more"
