@@ -15,7 +15,7 @@ pub const steps = 4
 // The chart reaches at least this far past the present.
 const hours_ahead = 12
 
-const millimeter_steps: List<Int> = [1, 2, 3, 5, 10, 20, 40]
+const millimeter_steps: List<Int> = [1, 2, 3, 5, 10, 15, 25, 40]
 const curve_segments = 96
 
 pub data Scales { first_hour: Int, hour_step: Int, millimeter_step: Int }

@@ -45,19 +45,19 @@ test "bolts go into the chosen section once, and its alarm lasts until a reading
   expect tab.is_disabled("Long bolts for S2") and not tab.is_disabled("Closed ring for S2")
   expect tab.texts(css(".remedy-label")) == ["Long bolts"]
   expect tab.count(css(".added")) == 1 and tab.count(css("[data-support=spot_bolts] .added")) == 1
-  expect tab.attribute(css("[data-support=spot_bolts] > g > .lamp"), "data-trend") == "accelerating"
+  expect tab.attribute(css(".lamps > :nth-child(2) .lamp"), "data-trend") == "accelerating"
   tab.click("Read the markers")
-  expect tab.attribute(css("[data-support=spot_bolts] > g > .lamp"), "data-trend") == "settling"
+  expect tab.attribute(css(".lamps > :nth-child(2) .lamp"), "data-trend") == "settling"
   expect tab.texts(css(".support-class")) == ["II", "I"]
 }
 
 test "only a late marker is ringed, and a click on a section charts it" {
   tab = open_tab("/")
   for _ in 0..4 { tab.click("Advance 4 m with class II") }
-  expect tab.count(css(".dug .overdue")) == 0
+  expect tab.count(css(".lamps .overdue")) == 0
   tab.click("Class I, Spot bolts")
   tab.click("Advance 4 m with class I")
-  expect tab.count(css(".dug .overdue")) == 1
+  expect tab.count(css(".lamps .overdue")) == 1
   tab.click(css(".dug[data-support=spot_bolts]"))
   expect tab.texts(css(".flag")) == ["S5"]
 }

@@ -18,6 +18,8 @@ pub const exposed_depth = 31
 
 pub fn x_of(meter: Int) -> Int { portal + meter * pixels_per_meter }
 
+pub fn middle_of(from: Int, to: Int) -> F64 { F64(x_of(from) + x_of(to)) / 2.0 }
+
 // How contacts run away from the tunnel. They all `lean` one way, `fan` out from the middle of the
 // mountain, and bend by up to `fold` pixels.
 pub data Structure { lean: F64, fan: F64 = 0.0, fold: F64 = 0.0 }

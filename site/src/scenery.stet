@@ -71,10 +71,10 @@ pub view Snow(skyline: Str) {
 // The drill rig, with its booms against the face.
 pub view Rig(face: Int) {
   <g class="rig" style.translate="{scene.x_of(face)}px {scene.floor}px">
-    <path class="beam" d="M -26 -15 L 0 -32 V 0 z"/>
-    <path class="boom" d="M -22 -9 L -12 -22 H 0 M -22 -7 L -10 -11 H 0"/>
-    <path class="body" d="M -44 -4 v -8 h 11 v -6 h 8 l 4 8 v 6 z"/>
-    <circle class="wheel" cx="-39" cy="-3" r="3"/>
-    <circle class="wheel" cx="-26" cy="-3" r="3"/>
+    <path class="beam" d="M -16 -9 L 0 -23 V 0 z"/>
+    <path class="boom" d="M -13 -6 L -7 -16 H 0 M -13 -5 L -6 -7 H 0"/>
+    <path class="body" d="M -32 -3 v -5 h 9 v -5 h 7 l 4 6 v 4 z"/>
+    <circle class="wheel" cx="-28" cy="-2.5" r="2.5"/>
+    <circle class="wheel" cx="-16" cy="-2.5" r="2.5"/>
   </g>
 }

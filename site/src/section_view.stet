@@ -23,7 +23,6 @@ pub view CrossSection() {
         <scenery.Snow skyline={@skyline}/>
         <SeenRock/>
         <Tunnel/>
-        <scenery.Rig face={session.book.face}/>
         <Scale/>
       </svg>
     </Zoomable>
@@ -58,7 +57,7 @@ view BandLabel(band: Band, lean: F64, is_guess: Bool) {
   if band.thickness() >= 3 {
     <text
       class="band-label"
-      x={F64(x_of(band.from) + x_of(band.to)) / 2.0 - lean * 28.0}
+      x={scene.middle_of(band.from, band.to) - lean * 28.0}
       y={scene.base - 8}
     >
       {band.ground.rock.label}

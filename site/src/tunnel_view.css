@@ -10,11 +10,12 @@
 .flag path { fill: var(--foreground) }
 .flag text { fill: var(--background); font-size: 11px; font-weight: 700; text-anchor: middle }
 .lamp { fill: var(--trend) }
+.lamps { stroke: #0d1217; stroke-width: 2.5; paint-order: stroke; pointer-events: none }
 .overdue { fill: none; stroke: #e89b0c; stroke-width: 1.8 }
 
 @media (prefers-reduced-motion: no-preference) {
   .dug { animation: dig 0.6s ease-out; transform-box: fill-box }
-  .dug .lamp[data-trend="accelerating"] { animation: blink 0.7s infinite alternate }
+  .lamps .lamp[data-trend="accelerating"] { animation: blink 0.7s infinite alternate }
 }
 
 @keyframes dig { from { scale: 0 1 } }

@@ -2,6 +2,7 @@
 import ./creep { Trend }
 import ./logbook { Section, section_name }
 import ./scene { x_of }
+import ./scenery { Rig }
 import ./session
 import ./support { Remedy }
 
@@ -18,13 +19,25 @@ pub view Tunnel() {
       height={scene.floor - scene.roof}
     />
   }
+  <Rig face={session.book.face}/>
+
+  // The lamps come last, so that the rig never hides an alarm.
+  <g class="lamps">
+    for index, section in session.book.sections key index {
+      <g transform="translate({scene.middle_of(section.from, section.to())} {scene.axis + 3})">
+        <Lamp
+          trend={session.trends[index]}
+          is_overdue={session.book.markers[index].is_overdue(session.book.hour)}
+        />
+      </g>
+    }
+  </g>
 }
 
 view DugSection(index: Size, section: Section) {
   live left = x_of(section.from)
   live width = section.length * scene.pixels_per_meter
-  live middle = F64(@left) + F64(@width) / 2.0
-  live is_overdue = session.book.markers[index].is_overdue(session.book.hour)
+  live middle = scene.middle_of(section.from, section.to())
 
   <g class="dug" data-support={section.support} on.click={session.select(index)}>
     <rect class="bore" x={@left} y={scene.roof} width={@width} height={scene.floor - scene.roof}/>
@@ -33,9 +46,6 @@ view DugSection(index: Size, section: Section) {
     for added in session.book.reinforcements_of(index) key added.remedy {
       <path class="added" data-remedy={added.remedy} d={remedy_path(added.remedy, section)}/>
     }
-    <g transform="translate({@middle} {scene.axis + 5})">
-      <Lamp trend={session.trends[index]} is_overdue={@is_overdue}/>
-    </g>
     if session.selected == index {
       <g class="flag" transform="translate({@middle} {scene.axis - scene.exposed_depth - 2})">
         <path d="M 0 0 l -5 -6 h -11 v -16 h 32 v 16 h -11 z"/>
