@@ -19,3 +19,7 @@
 .words { display: grid; flex: 1; align-content: start; gap: 6px; min-height: 9.5em }
 h3 { margin: 0; font-size: 1.25rem }
 .alarm { display: flex; align-items: center; gap: 6px; font-weight: 600 }
+
+.news { margin: 0; padding: 0; color: var(--muted-foreground); font-size: 0.8rem; list-style: none }
+.news li { margin: 0; padding: 3px 0; border-top: 1px solid var(--border); line-height: 1.3 }
+.news li:first-child { color: var(--foreground); font-weight: 600 }

@@ -5,6 +5,8 @@ import ./explanation
 import ./session
 import ./wording
 
+const lines_of_news = 3
+
 table Signal | label: Str {
   hold       | "Hold the face"
   look       | "Look first"
@@ -33,9 +35,21 @@ pub view AdvicePanel(advice: Advice) {
         <p class="alarm danger"><Icon name={icons.triangle_alert}/>{alarm}</p>
       }
     </div>
+    <News/>
     <button class="primary" aria-label="Follow the advice" on.click={session.follow_advice()}>
       "Follow the advice"
       <span class="hours">"{advice.order.hours()} h"</span>
     </button>
   </section>
+}
+
+// The last few lines of the diary, with the newest first.
+view News() {
+  live latest = session.diary[max(session.diary.size - lines_of_news, 0)..].reversed()
+
+  <ul class="news" aria-label="Latest from the face">
+    for entry in @latest key entry.hour {
+      <li>{entry.text}</li>
+    }
+  </ul>
 }

@@ -1,5 +1,6 @@
 // One attempt on a mountain. It carries out the geologist's orders against the hidden truth, and
 // writes what they show into her logbook.
+import json { Json }
 import ./ground
 import ./logbook { Logbook }
 import ./marker { collapse_microns }
@@ -14,6 +15,8 @@ pub type Order =
   | read_markers
   | advance(plan: Plan)
   | reinforce(section: Size, remedy: Remedy)
+
+pub Order is Json
 
 pub fn Order.hours(self) -> Size {
   match self {
@@ -46,9 +49,11 @@ pub type Drive {
 
 pub fn Drive.new(take mountain: Mountain) -> Drive { Drive { mountain, book: Logbook() } }
 
-// An order that isn't possible changes nothing, and one that a cave-in interrupts isn't finished.
+pub fn Drive.accepts(self, order: Order) -> Bool { @caved_in is none and order.is_possible(@book) }
+
+// An order that isn't accepted changes nothing, and one that a cave-in interrupts isn't finished.
 pub fn Drive.carry_out(edit self, order: Order) {
-  if @caved_in is not none or not order.is_possible(@book) { return }
+  if not @accepts(order) { return }
 
   // The crew props a section before anything else, so a remedy helps from its first hour.
   if order is :reinforce(section, remedy) { @book.record_reinforcement(section, remedy) }

@@ -1,20 +1,25 @@
 // The drive that's under way, and the round that's being planned.
+import storage
 import widgets/dialog
 import ./advice { advise }
 import ./creep
-import ./drive { Drive, Order }
+import ./drive { Order }
 import ./explanation
 import ./ground { RoundLength }
-import ./mountain { Mountain }
+import ./history { Saved }
 import ./outlook
 import ./support { Plan, Support }
 
-var current = Drive(Mountain(1))
+live saved = storage.slot("drive", Saved {}, on.outside_change: forget_choices())
+live replayed = history.replay(@saved.value)
+live current = @replayed.drive
+
 var chosen_plan = Plan { length: 4, support: :shotcrete }
 var chosen_section: Size? = none
 
 pub live number = @current.mountain.number
 pub live book = @current.book
+pub live diary = @replayed.diary
 pub live likely = outlook.cross_section(@book, @current.mountain.forecast)
 pub live trends = @book.markers.map(creep.trend_of)
 pub live recommended = advise(@book)
@@ -35,7 +40,7 @@ pub fn choose_length(length: RoundLength) { @chosen_plan.length = length }
 
 pub fn choose_support(support: Support) { @chosen_plan.support = support }
 
-pub fn can_give(order: Order) -> Bool { @current.caved_in is none and order.is_possible(@book) }
+pub fn can_give(order: Order) -> Bool { @current.accepts(order) }
 
 pub fn select(section: Size) { @chosen_section = section }
 
@@ -65,9 +70,16 @@ pub fn follow_advice() {
 }
 
 fn carry_out(order: Order) {
-  @current.carry_out(order)
+  if not can_give(order) { return }
+  @saved.change(it => it.orders.push(order))
 
   // The chart stays on a section that's been reinforced, until the face moves on.
   if order is :reinforce(section, _) { @chosen_section = section }
   if order is :advance(_) { @chosen_section = none }
+}
+
+// When the drive is replaced, the chosen section may be gone, and an open question is out of date.
+fn forget_choices() {
+  give.stop()
+  @chosen_section = none
 }

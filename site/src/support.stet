@@ -1,4 +1,5 @@
 // What holds the tunnel open, and how long it takes to install.
+import json { Json }
 import ./ground { Ground, RoundLength }
 
 const blasting_hours = 4
@@ -20,6 +21,7 @@ pub table Remedy | label: Str    | strength: Int | hours: Size {
 
 // The choices for one advance.
 pub data Plan { length: RoundLength, support: Support }
+pub Plan is Json
 
 pub fn Plan.hours(self) -> Size {
   blasting_hours + (@length * @support.minutes_per_meter).ceil_div(60)

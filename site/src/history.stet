@@ -1,0 +1,59 @@
+// A drive is saved as its mountain's number and the orders that were given. Everything else is
+// replayed from those, so no saved text can put the logbook in a state that its rules forbid.
+import json { Json }
+import ./advice { is_on_hold }
+import ./drive { Drive, Order }
+import ./ground { bands_of }
+import ./logbook { Logbook, section_name }
+import ./mountain { Mountain, MountainNumber }
+import ./wording { stretch }
+
+pub data Saved { mountain: MountainNumber = 1, orders: List<Order> = [] }
+pub Saved is Json
+
+// A line in the shift diary, written when a job ends.
+pub data Entry { hour: Size, text: Text, is_against_hold: Bool = false }
+
+pub data History { drive: Drive, diary: List<Entry> }
+
+pub fn replay(saved: Saved) -> History {
+  var played = Drive(Mountain(saved.mountain))
+  var diary = List<Entry>()
+  for order in saved.orders {
+    if not played.accepts(order) { continue }
+    is_against_hold = order is :advance(_) and is_on_hold(played.book)
+    played.carry_out(order)
+    diary.push(Entry { hour: played.book.hour, text: report(order, played), is_against_hold })
+  }
+
+  History { drive: played, diary }
+}
+
+// What came of the order that has just been carried out.
+fn report(order: Order, played: Drive) -> Text {
+  if played.caved_in is some(section) { return "{section_name(section)} caved in." }
+  book = played.book
+  match order {
+    :probe => "Probed {ground_between(book, book.face, book.seen.size)}."
+    :read_markers => report_readings(book)
+    :advance(plan) => {
+      exposed = ground_between(book, book.face - plan.length, book.face)
+      "Dug {section_name(book.sections.size - 1)} with class {plan.support.numeral}: {exposed}."
+    }
+    :reinforce(_, _) => "{wording.command(order)} installed."
+  }
+}
+
+fn report_readings(book: Logbook) -> Text {
+  markers = book.markers.size.with_noun("marker", "markers")
+  accelerating = book.markers.count(marker => marker.is_accelerating())
+  if accelerating == 0 { return "Read {markers}." }
+  "Read {markers}, and found {accelerating} accelerating."
+}
+
+fn ground_between(book: Logbook, from: Size, to: Size) -> Text {
+  bands = bands_of(book.seen[from..to])
+  bands
+    .map(band => "{band.ground.noun()} at {stretch(from + band.from, from + band.to)}")
+    .join(", ")
+}

@@ -1,0 +1,35 @@
+import test_tabs { css, open_tab }
+
+with test_tabs
+
+test "a drive outlasts a reload" {
+  tab = open_tab("/")
+  for _ in 0..3 { tab.click("Follow the advice") }
+  tab.reload()
+  expect tab.texts(css("header .figures dd"))[..3] == ["8 of 120 m", "Day 2, 03:00", "21 h"]
+  expect tab.texts(css(".news li")) == [
+    "Dug S2 with class II: gneiss at 4–8 m.",
+    "Dug S1 with class II: gneiss at 0–4 m.",
+    "Probed gneiss at 0–19 m, schist at 19–20 m.",
+  ]
+}
+
+test "a damaged save gives a fresh drive" {
+  tab = open_tab("/")
+  tab.store(:local, "drive", each("nonsense", `{"mountain":0}`))
+  tab.reload()
+  tab.click("Advance 4 m with class II")
+  expect tab.count(css(".dug")) == 1
+}
+
+test "two tabs share a drive, and one's question goes when the other moves on" {
+  (first, second) = (open_tab("/"), open_tab("/"))
+  for _ in 0..3 { first.click("Advance 4 m with class II") }
+  for _ in 0..2 { second.click("Advance 4 m with class II") }
+  first.click("Advance 4 m with class II")
+  second.click("Advance 4 m with class II")
+  expect first.is_visible("Advance anyway")
+  second.click("Advance anyway")
+  expect not first.is_visible("Advance anyway")
+  expect first.count(css(".dug")) == 6 and second.count(css(".dug")) == 6
+}
