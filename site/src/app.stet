@@ -4,6 +4,7 @@ import ./advice_view { AdvicePanel }
 import ./creep_view { CreepPanel }
 import ./ground { tunnel_length }
 import ./planner_view { Planner }
+import ./records_view { Records }
 import ./scenery { Patterns }
 import ./section_view { CrossSection }
 import ./session
@@ -19,6 +20,7 @@ view Page() {
       <Planner/>
       <CreepPanel/>
     </div>
+    <Records/>
     <dialog.ConfirmDialog/>
   </main>
 }

@@ -10,7 +10,7 @@ import ./support { Remedy }
 import ./wording
 
 pub view CreepPanel() {
-  <section class="panel creep">
+  <section id="creep" class="panel creep">
     <header>
       <h2>"Behind · how the walls close"</h2>
       <OrderButton order={:read_markers} class="small">

@@ -1,8 +1,8 @@
 import ./drive { Drive, Order }
-import ./mountain { Mountain }
-import ./support { Plan, Support }
 import ./ground { Ground, Rock, RoundLength }
 import ./marker { Marker, Reading }
+import ./mountain { Mountain }
+import ./support { Plan, Support }
 
 // A marker that was set at hour 0, with these later readings, each an hour and its microns.
 pub fn marker_with(readings: [(Size, Size)]) -> Marker {

@@ -1,5 +1,6 @@
 // A drive is saved as its mountain's number and the orders that were given. Everything else is
 // replayed from those, so no saved text can put the logbook in a state that its rules forbid.
+import fields { Fields }
 import json { Json }
 import ./advice { is_on_hold }
 import ./drive { Drive, Order }
@@ -13,6 +14,7 @@ pub Saved is Json
 
 // A line in the shift diary, written when a job ends.
 pub data Entry { hour: Size, text: Text, is_against_hold: Bool = false }
+pub Entry is Fields
 
 pub data History { drive: Drive, diary: List<Entry> }
 

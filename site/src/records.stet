@@ -1,0 +1,70 @@
+// The logbook as rows for its tables.
+import fields { Fields }
+import ./creep { Trend }
+import ./logbook { Logbook }
+import ./support { Support }
+
+pub data MarkerRow {
+  section: Size,
+  trend: Trend,
+  closed: F64,
+  speed: F64?,
+  readings: Int,
+  hours_left: Int,
+}
+
+pub MarkerRow is Fields
+
+pub fn marker_rows(book: Logbook) -> List<MarkerRow> {
+  book.section_indexes().map(section => {
+    marker = book.markers[section]
+    MarkerRow {
+      section,
+      trend: creep.trend_of(marker),
+      closed: marker.latest().millimeters(),
+      speed: marker.speed(),
+      readings: marker.readings.size,
+      hours_left: marker.due_hour() - book.hour,
+    }
+  })
+}
+
+pub data SupportRow { section: Size, from: Int, to: Int, support: Support, ground: Text, hour: Int }
+pub SupportRow is Fields
+
+pub fn support_rows(book: Logbook) -> List<SupportRow> {
+  // The table has each section once, with its own meters and its own class.
+  claim result.size == book.sections.size
+  claim every index, dug in book.sections {
+    (result[index].from, result[index].to, result[index].support)
+      == (dug.from, dug.from + dug.length, dug.support)
+  }
+
+  book.section_indexes().map(section => {
+    dug = book.sections[section]
+    SupportRow {
+      section,
+      from: dug.from,
+      to: dug.to(),
+      support: dug.support,
+      ground: book.worst_ground(dug).noun(),
+      hour: dug.finished_hour,
+    }
+  })
+}
+
+pub data ReinforcementRow { section: Size, from: Int, to: Int, remedy: Text, hour: Int }
+pub ReinforcementRow is Fields
+
+pub fn reinforcement_rows(book: Logbook) -> List<ReinforcementRow> {
+  book.reinforcements.map(added => {
+    dug = book.sections[added.section]
+    ReinforcementRow {
+      section: added.section,
+      from: dug.from,
+      to: dug.to(),
+      remedy: added.remedy.label,
+      hour: added.hour,
+    }
+  })
+}
