@@ -2,6 +2,7 @@
 import widgets/dialog
 import ./advice_view { AdvicePanel }
 import ./creep_view { CreepPanel }
+import ./ending_view { Debrief }
 import ./ground { tunnel_length }
 import ./planner_view { Planner }
 import ./records_view { Records }
@@ -14,10 +15,15 @@ view Page() {
   <main class="console">
     <Patterns/>
     <Masthead/>
-    <CrossSection/>
+    // The key makes each reveal start with the whole of the true rock in view.
+    <CrossSection key={session.ending is none}/>
     <div class="desk">
-      if session.recommended is some(advice) { <AdvicePanel advice={advice}/> }
-      <Planner/>
+      if session.ending is some(ending) and session.revealed is some(mountain) {
+        <Debrief ending={ending} mountain={mountain}/>
+      } else if session.recommended is some(advice) {
+        <AdvicePanel advice={advice}/>
+        <Planner/>
+      }
       <CreepPanel/>
     </div>
     <Records/>
@@ -32,6 +38,7 @@ view Masthead() {
       <div><dt>"Face"</dt><dd>"{session.book.face} of {tunnel_length} m"</dd></div>
       <div><dt>"Site clock"</dt><dd>{wording.clock(session.book.hour)}</dd></div>
       <div><dt>"Time used"</dt><dd>"{session.book.hour} h"</dd></div>
+      <div><dt>"Par"</dt><dd>"{session.par_hours} h"</dd></div>
     </dl>
   </header>
 }

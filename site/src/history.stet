@@ -2,21 +2,28 @@
 // replayed from those, so no saved text can put the logbook in a state that its rules forbid.
 import fields { Fields }
 import json { Json }
-import ./advice { is_on_hold }
+import ./advice { advise, is_on_hold }
 import ./drive { Drive, Order }
 import ./ground { bands_of }
 import ./logbook { Logbook, section_name }
 import ./mountain { Mountain, MountainNumber }
 import ./wording { stretch }
 
-pub data Saved { mountain: MountainNumber = 1, orders: List<Order> = [] }
+pub data Saved {
+  mountain: MountainNumber = 1,
+  orders: List<Order> = [],
+  has_given_up: Bool = false,
+}
+
 pub Saved is Json
 
 // A line in the shift diary, written when a job ends.
 pub data Entry { hour: Size, text: Text, is_against_hold: Bool = false }
 pub Entry is Fields
 
-pub data History { drive: Drive, diary: List<Entry> }
+pub type Ending = handed_over | caved_in(Size) | given_up
+
+pub data History { drive: Drive, diary: List<Entry>, ending: Ending? }
 
 pub fn replay(saved: Saved) -> History {
   var played = Drive(Mountain(saved.mountain))
@@ -28,7 +35,17 @@ pub fn replay(saved: Saved) -> History {
     diary.push(Entry { hour: played.book.hour, text: report(order, played), is_against_hold })
   }
 
-  History { drive: played, diary }
+  History { drive: played, diary, ending: ending_of(played, saved.has_given_up) }
+}
+
+fn ending_of(played: Drive, has_given_up: Bool) -> Ending? {
+  claim if result == :handed_over {
+    played.book.meters_left() == 0 and not is_on_hold(played.book)
+  }
+
+  if played.caved_in is some(section) { return :caved_in(section) }
+  if advise(played.book) is none { return :handed_over }
+  if has_given_up { :given_up } else { none }
 }
 
 // What came of the order that has just been carried out.

@@ -20,6 +20,7 @@ pub data Mountain {
   // One band of schist presses harder than it looks. Only the markers can tell which.
   squeezing: Band,
   forecast: Line,
+  missed_fault: Band,
 }
 
 // The same number always gives the same mountain.
@@ -31,8 +32,9 @@ pub fn Mountain.new(number: MountainNumber) -> Mountain {
   // Wet schist gets the heaviest class anyway, which would hide its squeeze.
   squeezing = Band { ..choose_band(truth, :schist, edit rng), ground: Ground { rock: :schist } }
   truth[squeezing.from..squeezing.to].fill(squeezing.ground)
-  forecast = survey_surface(truth, edit rng)
-  Mountain { number, truth, squeezing, forecast }
+  missed_fault = choose_band(truth, :fault, edit rng)
+  forecast = survey_surface(truth, missed_fault, edit rng)
+  Mountain { number, truth, squeezing, forecast, missed_fault }
 }
 
 // Both portals are in sound rock, and no two neighbors are alike.
@@ -71,8 +73,7 @@ fn choose_band(meters: [Ground], rock: Rock, edit rng: Rng) -> Band {
 
 // The survey misses one fault and all of the water. Its errors carry over from one contact to the
 // next, which is why finding one contact says something about those beyond it.
-fn survey_surface(truth: [Ground], edit rng: Rng) -> List<Ground> {
-  missed = choose_band(truth, :fault, edit rng)
+fn survey_surface(truth: [Ground], missed: Band, edit rng: Rng) -> List<Ground> {
   var forecast = List<Ground>(), drift = 0
   for band in bands_of(truth) {
     if band == missed { continue }

@@ -9,7 +9,8 @@ const matching_distance = 10
 // The band at the end of what's been seen probably goes on for at least this many meters.
 const least_run_on = 2
 
-pub type Evidence = dug | probed | inferred
+// Only the drawings of the true rock, at the end, are `revealed`.
+pub type Evidence = dug | probed | inferred | revealed
 
 pub data Meter { ground: Ground, evidence: Evidence }
 

@@ -9,6 +9,7 @@ pub const axis = 222
 pub const roof = axis - 17
 pub const floor = axis + 17
 pub const base = 294
+pub const label_y = base - 8
 
 pub const pixels_per_meter = 9
 const portal = 100
@@ -27,6 +28,20 @@ pub data Structure { lean: F64, fan: F64 = 0.0, fold: F64 = 0.0 }
 // The surface survey gives only the general dip.
 pub fn mapped_structure(mountain_number: Int) -> Structure {
   Structure { lean: if mountain_number % 2 == 1 { 0.35 } else { -0.35 } }
+}
+
+pub fn true_structure(mountain_number: Int) -> Structure {
+  var rng = random.new(mountain_number)
+  Structure {
+    ..mapped_structure(mountain_number),
+    fan: 2.0 * rng.float() - 1.0,
+    fold: 10.0 + 10.0 * rng.float(),
+  }
+}
+
+// A band's name goes below the tunnel, where the band has leaned away a little.
+pub fn label_x(band: Band, structure: Structure) -> F64 {
+  middle_of(band.from, band.to) - structure.lean * F64(label_y - axis - exposed_depth)
 }
 
 // The corners of a band, for a polygon. The outer bands run on past the portals.

@@ -1,4 +1,5 @@
-.cross-section { padding: 0; overflow: hidden }
+.cross-section { position: relative; padding: 0; overflow: hidden }
+.versions { position: absolute; top: 8px; right: 8px }
 svg { display: block; width: 100% }
 text { text-anchor: middle; user-select: none }
 

@@ -7,11 +7,13 @@ import ./rock_patch { RockPatch }
 import ./scene { x_of }
 import ./scenery
 import ./session
+import ./truth_view { TrueRock }
 import ./tunnel_view { Lamp, Tunnel }
 
 const core_radius = 8
 
 pub view CrossSection() {
+  var shows_truth = true
   live skyline = scene.skyline(session.number)
 
   <section class="panel cross-section" aria-label="Cross-section">
@@ -19,13 +21,24 @@ pub view CrossSection() {
       <svg viewBox="0 0 {scene.width} {scene.height}">
         <scenery.Backdrop/>
         <clipPath id="mountain"><path d={@skyline}/></clipPath>
-        <g clip-path="url(#mountain)"><LikelyRock/></g>
+        <g clip-path="url(#mountain)">
+          <LikelyRock/>
+          if @shows_truth and session.revealed is some(mountain) { <TrueRock mountain={mountain}/> }
+        </g>
         <scenery.Snow skyline={@skyline}/>
         <SeenRock/>
         <Tunnel/>
         <Scale/>
       </svg>
     </Zoomable>
+    if session.revealed is not none {
+      <div class="segmented versions" role="group" aria-label="Which section to show">
+        <button aria-pressed={not @shows_truth} on.click={@shows_truth = false}>
+          "What you knew"
+        </button>
+        <button aria-pressed={@shows_truth} on.click={@shows_truth = true}>"The true rock"</button>
+      </div>
+    }
     <Legend/>
   </section>
 }
@@ -48,18 +61,14 @@ view LikelyRock() {
       </g>
     }
     for band in @bands key band.from {
-      <BandLabel band={band} lean={@structure.lean} is_guess={band.from >= session.book.seen.size}/>
+      <BandLabel band={band} structure={@structure} is_guess={band.from >= session.book.seen.size}/>
     }
   </g>
 }
 
-view BandLabel(band: Band, lean: F64, is_guess: Bool) {
+view BandLabel(band: Band, structure: scene.Structure, is_guess: Bool) {
   if band.thickness() >= 3 {
-    <text
-      class="band-label"
-      x={scene.middle_of(band.from, band.to) - lean * 28.0}
-      y={scene.base - 8}
-    >
+    <text class="band-label" x={scene.label_x(band, structure)} y={scene.label_y}>
       {band.ground.rock.label}
       if is_guess { "?" }
     </text>

@@ -7,7 +7,9 @@ import ./drive { Order }
 import ./explanation
 import ./ground { RoundLength }
 import ./history { Saved }
+import ./mountain { Mountain }
 import ./outlook
+import ./par
 import ./support { Plan, Support }
 
 live saved = storage.slot("drive", Saved {}, on.outside_change: forget_choices())
@@ -19,28 +21,41 @@ var chosen_section: Size? = none
 
 pub live number = @current.mountain.number
 pub live book = @current.book
+pub live ending = @replayed.ending
+pub live par_hours = par.par_hours(Mountain(@number))
 pub live diary = @replayed.diary
 pub live likely = outlook.cross_section(@book, @current.mountain.forecast)
 pub live trends = @book.markers.map(creep.trend_of)
 pub live recommended = advise(@book)
 pub live is_on_hold = advice.is_on_hold(@book)
 
+// This is the only way that a view can reach the truth.
+pub live revealed: Mountain? = if @ending is none { none } else { @current.mountain }
+
 // The section whose chart is shown.
-pub live selected = @chosen_section else @recommended?.reason.troubled_section() else @most_telling
+pub live selected = @chosen_section else @troubled else @most_telling
+
+live troubled = if @ending is some(:caved_in(section)) {
+  some(section)
+} else {
+  @recommended?.reason.troubled_section()
+}
 
 // The newest section that has a fit, or else the one that's nearest to having one.
 live most_telling =
   @trends.find_last_where(trend => trend != :too_early) else @book.section_indexes().first()
 
+live meters_to_dig = if @ending is none { @book.meters_left() } else { 0 }
+
 // The last round is cut short at the far portal, and after that there's none to plan.
-pub live plan = RoundLength.of(min(@chosen_plan.length, @book.meters_left()))
+pub live plan = RoundLength.of(min(@chosen_plan.length, @meters_to_dig))
   .map(length => Plan { ..@chosen_plan, length })
 
 pub fn choose_length(length: RoundLength) { @chosen_plan.length = length }
 
 pub fn choose_support(support: Support) { @chosen_plan.support = support }
 
-pub fn can_give(order: Order) -> Bool { @current.accepts(order) }
+pub fn can_give(order: Order) -> Bool { @ending is none and @current.accepts(order) }
 
 pub fn select(section: Size) { @chosen_section = section }
 

@@ -7,6 +7,7 @@
 .dug:hover .bore { fill: #2b3743 }
 .added { fill: none; stroke: #ff7a00; stroke-width: 2.5; filter: drop-shadow(0 0 0.7px #000) }
 .added[data-remedy="closed_ring"] { stroke-width: 6 }
+.rubble { fill: #6b5a4c; stroke: #f2453d; stroke-width: 2; stroke-linejoin: round }
 .flag path { fill: var(--foreground) }
 .flag text { fill: var(--background); font-size: 11px; font-weight: 700; text-anchor: middle }
 .lamp { fill: var(--trend) }

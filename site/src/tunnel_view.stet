@@ -46,6 +46,12 @@ view DugSection(index: Size, section: Section) {
     for added in session.book.reinforcements_of(index) key added.remedy {
       <path class="added" data-remedy={added.remedy} d={remedy_path(added.remedy, section)}/>
     }
+    if session.ending == :caved_in(index) {
+      <path
+        class="rubble"
+        d="M {@left} {scene.floor} V {scene.roof} l {@width / 3} -22 l {@width / 3} 7 L {@left + @width} {scene.roof} V {scene.floor} z"
+      />
+    }
     if session.selected == index {
       <g class="flag" transform="translate({@middle} {scene.axis - scene.exposed_depth - 2})">
         <path d="M 0 0 l -5 -6 h -11 v -16 h 32 v 16 h -11 z"/>

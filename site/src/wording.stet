@@ -22,6 +22,11 @@ pub fn due(hours_left: Int) -> Text {
   if hours_left == 0 { "now" } else { "in {hours_left} h" }
 }
 
+pub fn against_par(hours_over: Int) -> Text {
+  if hours_over == 0 { return "which is exactly par" }
+  "which is {hours_over.abs()} h {if hours_over < 0 { "under" } else { "over" }} par"
+}
+
 pub fn command(order: Order) -> Text {
   match order {
     :probe => "Drill a probe"
@@ -34,3 +39,4 @@ pub fn command(order: Order) -> Text {
 expect due(0) == "now"
 expect clock(0) == "Day 1, 06:00"
 expect clock(18) == "Day 2, 00:00"
+expect against_par(-3) == "which is 3 h under par"

@@ -1,0 +1,49 @@
+import test_tabs { css, open_tab }
+import ./advice { advise }
+import ./drive { Order }
+import ./helpers { dig, drive_after, up_to_the_schist }
+import ./page_helpers { open_drive }
+
+with test_tabs
+
+fn advised_orders(until_face: Int) -> List<Order> {
+  var played = drive_after([]), orders = List<Order>()
+  while played.book.face < until_face {
+    order = advise(played.book)?.order else panic("the advice stopped early")
+    played.carry_out(order)
+    orders.push(order)
+  }
+
+  orders
+}
+
+test "the last round is cut short, and the truth waits until it's seen to settle" {
+  tab = open_drive(advised_orders(118))
+  expect tab.is_disabled("3 m") and tab.is_disabled("Drill a probe")
+  tab.click("Advance 2 m with class II")
+  tab.click("Read the markers")
+  expect tab.is_visible("Daylight! There's no more rock to dig.") and tab.count(css(".truth")) == 0
+  tab.click("Read the markers")
+
+  // The advice would have had one more reading, before the last round.
+  expect tab.texts(css(".verdict p")) == ["It took 448 h, which is 2 h under par."]
+  expect tab.texts(css(".debrief dd")) == ["35", "7", "3", "0"]
+  expect tab.texts(css(".truth text"))
+    == ["Gneiss", "Squeezing schist", "Granite", "Schist", "Fault", "Granite", "Fault", "Gneiss"]
+  expect tab.count(css(".truth .water")) == 4
+  expect tab.is_disabled("Read the markers") and not tab.is_visible("Follow the advice")
+}
+
+test "a cave-in ends the drive, and her own section stays hatched" {
+  tab = open_drive(up_to_the_schist() + [dig(6, :spot_bolts)] + List.filled(3, dig(6, :arches)))
+  expect tab.texts(css(".verdict h3")) == ["S6 caved in"] and tab.texts(css(".flag")) == ["S6"]
+  expect tab.count(css("[data-support=spot_bolts] .rubble")) == 1
+  expect tab.texts(css(".debrief dd")) == ["8", "0", "0", "4"]
+  expect tab.has_text(css(".secrets"), "the fault at 100–105 m. The schist at 19–39 m squeezes")
+  expect tab.count(css("[aria-label=Forecast] .hatching")) == 7
+  expect tab.count(css("[aria-label=Truth] .grain")) == 8
+  expect tab.is_disabled("New lining for S6") and tab.count(css(".planned")) == 0
+  expect tab.count(css(".truth")) == 1
+  tab.click("What you knew")
+  expect tab.count(css(".truth")) == 0 and tab.count(css(".seen .patch")) == 37
+}
