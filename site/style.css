@@ -33,7 +33,9 @@ html, body { background: var(--sidebar) }
 }
 
 .console > header { display: flex; flex-wrap: wrap; align-items: center; gap: 8px 32px }
-.console > header h1 { margin: 0 auto 0 0; font-size: 1.35rem; letter-spacing: -0.02em }
+.console > header hgroup { flex: 1 1 24rem; gap: 0; margin: 0 }
+.console > header hgroup p { margin: 0; font-size: 0.85rem }
+.console > header h1 { margin: 0; font-size: 1.35rem; letter-spacing: -0.02em }
 
 .panel {
   min-width: 0;

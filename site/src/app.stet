@@ -1,4 +1,5 @@
 // A tunneling console, in which probes ahead and markers behind guide each advance.
+import icons { Icon }
 import widgets/dialog
 import ./advice_view { AdvicePanel }
 import ./creep_view { CreepPanel }
@@ -6,6 +7,7 @@ import ./ending_view { Debrief }
 import ./ground { tunnel_length }
 import ./planner_view { Planner }
 import ./records_view { Records }
+import ./restart_view { RestartDialog }
 import ./scenery { Patterns }
 import ./section_view { CrossSection }
 import ./session
@@ -32,13 +34,26 @@ view Page() {
 }
 
 view Masthead() {
+  var is_restarting = false
+
   <header>
-    <h1>"Ahead of the Tunnel Face"</h1>
+    <hgroup>
+      <h1>"Ahead of the Tunnel Face"</h1>
+      <p>
+        "Mountain {session.number}. Probe ahead, watch the walls behind, and get through under par."
+      </p>
+    </hgroup>
     <dl class="figures">
       <div><dt>"Face"</dt><dd>"{session.book.face} of {tunnel_length} m"</dd></div>
       <div><dt>"Site clock"</dt><dd>{wording.clock(session.book.hour)}</dd></div>
       <div><dt>"Time used"</dt><dd>"{session.book.hour} h"</dd></div>
       <div><dt>"Par"</dt><dd>"{session.par_hours} h"</dd></div>
     </dl>
+    <div class="row">
+      <button on.click={@is_restarting = true}>
+        <Icon name={icons.mountain_snow}/>"New drive"
+      </button>
+    </div>
   </header>
+  if @is_restarting { <RestartDialog on.close={@is_restarting = false}/> }
 }

@@ -3,7 +3,7 @@ import ./creep
 import ./ground { Ground, bands_of }
 import ./history { Ending }
 import ./logbook { section_name }
-import ./mountain { Mountain }
+import ./mountain { Mountain, mountain_count }
 import ./outlook { Evidence, Meter }
 import ./rock_patch { RockPatch }
 import ./session
@@ -12,6 +12,8 @@ import ./wording { stretch }
 const strip_scale = 6
 
 pub view Debrief(ending: Ending, mountain: Mountain) {
+  live next = mountain.number % mountain_count + 1
+
   <section class="panel debrief">
     <header><h2>"End of the drive"</h2></header>
     <Verdict ending={ending}/>
@@ -24,6 +26,10 @@ pub view Debrief(ending: Ending, mountain: Mountain) {
       "The forecast missed the fault at {stretch(mountain.missed_fault.from, mountain.missed_fault.to)}. "
       "The schist at {stretch(mountain.squeezing.from, mountain.squeezing.to)} squeezes, which no probe can show."
     </p>
+    <div class="row">
+      <button class="primary" on.click={session.start(@next)}>"On to mountain {@next}"</button>
+      <button on.click={session.start(mountain.number)}>"Try this one again"</button>
+    </div>
   </section>
 }
 

@@ -9,7 +9,9 @@ const rocks_met: List<Rock> = [
 // The forecast misplaces each contact between bands by up to this many meters.
 const worst_drift = 6
 
-pub type MountainNumber = Int where 1 <= it <= 9999, "Choose a number from 1 to 9999."
+pub const mountain_count = 9999
+
+pub type MountainNumber = Int where 1 <= it <= mountain_count, "Choose a number from 1 to 9999."
 
 // The ground at each meter of the tunnel's line.
 pub type Line = List<Ground> where it.size == tunnel_length

@@ -7,7 +7,7 @@ import ./drive { Order }
 import ./explanation
 import ./ground { RoundLength }
 import ./history { Saved }
-import ./mountain { Mountain }
+import ./mountain { Mountain, MountainNumber }
 import ./outlook
 import ./par
 import ./support { Plan, Support }
@@ -92,6 +92,13 @@ fn carry_out(order: Order) {
   if order is :reinforce(section, _) { @chosen_section = section }
   if order is :advance(_) { @chosen_section = none }
 }
+
+pub fn start(mountain: MountainNumber) {
+  @saved.set(Saved { mountain })
+  forget_choices()
+}
+
+pub fn give_up() { @saved.change(it => it.has_given_up = true) }
 
 // When the drive is replaced, the chosen section may be gone, and an open question is out of date.
 fn forget_choices() {

@@ -1,0 +1,39 @@
+import test_tabs { css }
+import ./helpers { dig }
+import ./page_helpers { open_drive }
+
+with test_tabs
+
+test "a new mountain starts afresh, whichever section was chosen" {
+  tab = open_drive([dig(4, :shotcrete), dig(4, :shotcrete)])
+  tab.click("Next section")
+  tab.click("New drive")
+  tab.type("Mountain number", "2")
+  tab.click("Start")
+  expect tab.texts(css("header .figures dd")) == ["0 of 120 m", "Day 1, 06:00", "0 h", "454 h"]
+  expect tab.texts(css(".band-label"))[0] == "Granite?"
+  tab.click("Advance 4 m with class II")
+  expect tab.texts(css(".flag")) == ["S1"]
+}
+
+test "a bad number, or a change of mind, leaves the drive alone" {
+  tab = open_drive([dig(4, :shotcrete)])
+  tab.click("New drive")
+  tab.type("Mountain number", each("", "0", "10000", "Eiger"))
+  tab.click("Start")
+  tab.click("Cancel")
+  expect tab.count(css(".dug")) == 1
+}
+
+test "giving up shows the truth, and a second try hides it again" {
+  tab = open_drive([dig(4, :shotcrete)])
+  tab.click("New drive")
+  tab.click("stop and see the true rock")
+  tab.reload()
+  expect tab.texts(css(".verdict h3")) == ["You stopped at 4 m"] and tab.count(css(".truth")) == 1
+  expect tab.is_disabled("Read the markers")
+  (button, title) = each(("Try this one again", "Mountain 1"), ("On to mountain 2", "Mountain 2"))
+  tab.click(button)
+  expect tab.count(css(".truth")) == 0 and tab.count(css(".dug")) == 0
+  expect tab.has_text(css("hgroup"), title)
+}
