@@ -42,15 +42,23 @@ pub fn Scales.y(self, millimeters: F64) -> F64 {
   bottom - (bottom - top) * millimeters / F64(@millimeter_step * steps)
 }
 
+pub fn Scales.trace_readings(self, marker: Marker) -> Text {
+  marker.readings.map(reading => @point(F64(reading.hour), reading.millimeters())).join(" ")
+}
+
+fn Scales.point(self, hour: F64, millimeters: F64) -> Text {
+  "{@x(hour).to_fixed(1)},{@y(millimeters).to_fixed(1)}"
+}
+
 // The points of a curve, from its start to wherever it leaves the chart.
 pub fn Scales.trace_curve(self, curve: Curve) -> Text {
   hours = F64(@first_hour + @hour_step * steps - curve.start.hour)
   var points = List<Text>()
   for segment in 0..=curve_segments {
     hour = F64(curve.start.hour) + hours * F64(segment) / F64(curve_segments)
-    level = @y(curve.millimeters_at(hour))
-    if level < top { break }
-    points.push("{@x(hour).to_fixed(1)},{level.to_fixed(1)}")
+    millimeters = curve.millimeters_at(hour)
+    if @y(millimeters) < top { break }
+    points.push(@point(hour, millimeters))
   }
 
   points.join(" ")

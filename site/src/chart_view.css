@@ -8,5 +8,6 @@ text { fill: var(--muted-foreground); font-size: 11px }
 .remedy-label { fill: var(--warning) }
 .limit { stroke: var(--destructive); stroke-dasharray: 4 4 }
 .limit-label { fill: var(--destructive) }
+.course { fill: none; stroke: var(--input) }
 .fit { fill: none; stroke: var(--trend); stroke-width: 2.5; stroke-linecap: round }
 .reading { fill: var(--foreground); stroke: var(--card) }

@@ -30,6 +30,7 @@ pub view CreepChart(marker: Marker, curve: Curve?, reinforcements: [Reinforcemen
         {added.remedy.label}
       </text>
     }
+    <polyline class="course" points={@scales.trace_readings(marker)}/>
     if curve is some(fitted) {
       <polyline class="fit" points={@scales.trace_curve(fitted)}/>
     }

@@ -17,7 +17,13 @@ pub view Debrief(ending: Ending, mountain: Mountain) {
   <section class="panel debrief">
     <header><h2>"End of the drive"</h2></header>
     <Verdict ending={ending}/>
-    <Tally/>
+    // These buttons keep away from where the last order was clicked, or one click too many would
+    // throw the ending away.
+    <div class="row">
+      <Tally/>
+      <button class="primary end" on.click={session.start(@next)}>"On to mountain {@next}"</button>
+      <button on.click={session.start(mountain.number)}>"Try this one again"</button>
+    </div>
     <div class="strips">
       <Strip label="Forecast" line={mountain.forecast} evidence={:inferred}/>
       <Strip label="Truth" line={mountain.truth} evidence={:revealed}/>
@@ -26,10 +32,6 @@ pub view Debrief(ending: Ending, mountain: Mountain) {
       "The forecast missed the fault at {stretch(mountain.missed_fault.from, mountain.missed_fault.to)}. "
       "The schist at {stretch(mountain.squeezing.from, mountain.squeezing.to)} squeezes, which no probe can show."
     </p>
-    <div class="row">
-      <button class="primary" on.click={session.start(@next)}>"On to mountain {@next}"</button>
-      <button on.click={session.start(mountain.number)}>"Try this one again"</button>
-    </div>
   </section>
 }
 
@@ -70,14 +72,14 @@ view Tally() {
 // The ground along the whole tunnel, from one portal to the other.
 view Strip(label: Str, line: [Ground], evidence: Evidence) {
   <span>{label}</span>
-  <svg viewBox="0 0 {line.size * strip_scale} 26" role="img" aria-label={label}>
+  <svg viewBox="0 0 {line.size * strip_scale} 24" role="img" aria-label={label}>
     for band in bands_of(line) key band.from {
       <RockPatch
         meter={Meter { ground: band.ground, evidence }}
         x={band.from * strip_scale}
         y={0}
         width={band.thickness() * strip_scale}
-        height={26}
+        height={24}
       />
     }
   </svg>

@@ -49,7 +49,7 @@ view Prospect(plan: Plan) {
       <p class="expected">
         <strong>"{wording.stretch(@face, @face + plan.length)}: "</strong>
         if @unprobed > 0 {
-          "{@worst.noun()} is inferred, with {@unprobed} m unprobed."
+          "{@worst.noun()} is only inferred, since {@unprobed} m of the round is unprobed."
         } else {
           "the worst that the probe found is {@worst.noun()}."
         }

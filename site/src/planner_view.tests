@@ -18,14 +18,16 @@ test "a round is dug as it was chosen, in the time that its button gave" {
 
 test "the face is hatched while any of the round is unprobed" {
   tab = open_tab("/")
-  expect tab.texts(css(".expected")) == ["0–4 m: gneiss is inferred, with 4 m unprobed."]
+  expect tab.texts(css(".expected"))
+    == ["0–4 m: gneiss is only inferred, since 4 m of the round is unprobed."]
   tab.click("Drill a probe")
   expect tab.is_disabled("Drill a probe")
   for _ in 0..4 { tab.click("Advance 4 m with class II") }
   expect tab.texts(css(".expected")) == ["16–20 m: the worst that the probe found is schist."]
   expect tab.count(css(".face .hatching")) == 0
   tab.click("5 m")
-  expect tab.texts(css(".expected")) == ["16–21 m: schist is inferred, with 1 m unprobed."]
+  expect tab.texts(css(".expected"))
+    == ["16–21 m: schist is only inferred, since 1 m of the round is unprobed."]
   expect tab.count(css(".face .hatching")) == 1
 }
 

@@ -1,4 +1,4 @@
-.records { padding-top: 6px }
+.records { --background: var(--card); padding-top: 6px }
 
 @media screen {
   .record { max-height: 24rem }

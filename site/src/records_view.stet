@@ -7,6 +7,8 @@ import ./records
 import ./session
 import ./wording
 
+const section_column = column("section", "Section", width: 90)
+
 table Record    | label: Str {
   markers       | "Markers"
   support       | "Initial support"
@@ -40,7 +42,7 @@ pub view Records() {
 
 view Markers() {
   live columns = [
-    column("section", "Section"), column("trend", "Trend"), column("closed", "Closed"),
+    section_column, column("trend", "Trend"), column("closed", "Closed"),
     column("speed", "Speed"), column("readings", "Readings"), column("hours_left", "Reading due"),
   ]
   live table = data_table.table(
@@ -72,7 +74,7 @@ view Markers() {
 
 view InitialSupport() {
   live columns = [
-    column("section", "Section"), column("from", "Meters"), column("support", "Class"),
+    section_column, column("from", "Meters"), column("support", "Class"),
     column("ground", "Worst ground"), column("hour", "Finished"),
   ]
   live table = data_table.table(
@@ -100,7 +102,9 @@ view InitialSupport() {
 
 view LaterReinforcement() {
   live columns = [
-    column("section", "Section"), column("from", "Meters"), column("remedy", "Added"),
+    section_column,
+    column("from", "Meters"),
+    column("remedy", "Added"),
     column("hour", "Begun"),
   ]
   live table = data_table.table(

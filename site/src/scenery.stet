@@ -18,8 +18,8 @@ pub view Patterns() {
       <pattern id="fault" width="14" height="14" patternUnits="userSpaceOnUse">
         <path class="grain" d="M 1 6 l 3 -5 l 3 4 z M 8 9 l 5 0 l -3 4 z"/>
       </pattern>
-      <pattern id="water" width="18" height="16" y="6" patternUnits="userSpaceOnUse">
-        <path class="drop" d="M 5.5 3 q 3.4 5 3.4 6.6 a 3.4 3.4 0 0 1 -6.8 0 q 0 -1.6 3.4 -6.6 z"/>
+      <pattern id="water" width="27" height="24" patternUnits="userSpaceOnUse">
+        <path class="drop" d="M 5.5 1 q 3.4 5 3.4 6.6 a 3.4 3.4 0 0 1 -6.8 0 q 0 -1.6 3.4 -6.6 z"/>
       </pattern>
       <pattern
         id="hatching"
@@ -41,7 +41,7 @@ pub view Patterns() {
 
 pub view Backdrop() {
   <rect fill="url(#sky)" width={scene.width} height={scene.base}/>
-  <circle class="sun" cx="1168" cy="46" r="17"/>
+  <circle class="sun" cx="214" cy="34" r="17"/>
   <path
     class="far-range"
     d="M 0 250 V 96 l 46 -34 l 30 26 l 58 -52 l 52 48 l 40 -22 l 120 70 H 960 l 84 -78 l 44 40 l 34 -16 l 56 46 l 58 -54 l 44 30 V 250 z"

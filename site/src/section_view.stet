@@ -137,8 +137,8 @@ view Legend() {
 
 view Swatch(meter: Meter, label: Str) {
   <li>
-    <svg viewBox="0 6 30 16" aria-hidden="true">
-      <RockPatch meter={meter} x={0} y={6} width={30} height={16}/>
+    <svg viewBox="-9 -2 30 16" aria-hidden="true">
+      <RockPatch meter={meter} x={-9} y={-2} width={30} height={16}/>
     </svg>
     {label}
   </li>
