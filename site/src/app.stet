@@ -1,10 +1,13 @@
 // A tunneling console, in which probes ahead and markers behind guide each advance.
 import icons { Icon }
 import widgets/dialog
+import widgets/shortcuts
 import ./advice_view { AdvicePanel }
 import ./creep_view { CreepPanel }
 import ./ending_view { Debrief }
 import ./ground { tunnel_length }
+import ./help_view { FieldGuide }
+import ./keys
 import ./planner_view { Planner }
 import ./records_view { Records }
 import ./restart_view { RestartDialog }
@@ -14,7 +17,17 @@ import ./session
 import ./wording
 
 view Page() {
-  <main class="console">
+  var listener = shortcuts.Listener()
+
+  // A key that's held down gives its order only once.
+  <main
+    class="console"
+    on.keydown={
+      if not event.repeat and @listener.press(event, keys.commands) is some(pressed) {
+        keys.run(pressed)
+      }
+    }
+  >
     <Patterns/>
     <Masthead/>
     // The key makes each reveal start with the whole of the true rock in view.
@@ -34,6 +47,7 @@ view Page() {
 }
 
 view Masthead() {
+  var shows_guide = false
   var is_restarting = false
 
   <header>
@@ -50,10 +64,12 @@ view Masthead() {
       <div><dt>"Par"</dt><dd>"{session.par_hours} h"</dd></div>
     </dl>
     <div class="row">
+      <button on.click={@shows_guide = true}><Icon name={icons.book_open}/>"Field guide"</button>
       <button on.click={@is_restarting = true}>
         <Icon name={icons.mountain_snow}/>"New drive"
       </button>
     </div>
   </header>
+  if @shows_guide { <FieldGuide on.close={@shows_guide = false}/> }
   if @is_restarting { <RestartDialog on.close={@is_restarting = false}/> }
 }

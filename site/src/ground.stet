@@ -4,8 +4,8 @@
 pub const tunnel_length = 120
 pub const longest_round = 6
 
-const water_load = 6
-const load_per_extra_meter = 3
+pub const water_load = 6
+pub const load_per_extra_meter = 3
 
 // How many meters are dug in one advance.
 pub type RoundLength = Int where 1 <= it <= longest_round

@@ -1,0 +1,25 @@
+import test_tabs { css, open_tab }
+import ./helpers { dig }
+import ./page_helpers { open_drive }
+
+with test_tabs
+
+test "each key gives its order, but not while the guide is open" {
+  tab = open_tab("/")
+  tab.click("Field guide")
+  tab.press("a")
+  tab.click("Back to the face")
+  for key in ["r", "p", "a", "r", "f"] { tab.press(key) }
+  expect tab.texts(css("header .figures dd"))[..3] == ["8 of 120 m", "Day 2, 05:00", "23 h"]
+}
+
+test "a key gets past neither a hold nor the end of the drive" {
+  tab = open_drive(List.filled(5, dig(4, :shotcrete)))
+  tab.press("a")
+  tab.press("a")
+  tab.press("escape")
+  tab.click("New drive")
+  tab.click("stop and see the true rock")
+  for key in ["r", "p", "a", "f"] { tab.press(key) }
+  expect tab.texts(css("header .figures dd"))[2] == "40 h"
+}

@@ -1,0 +1,51 @@
+// The field guide, which explains the job.
+import widgets/dialog
+import widgets/shortcuts
+import ./creep { collapse_millimeters }
+import ./drive { probe_reach }
+import ./ground { Rock, load_per_extra_meter, tunnel_length, water_load }
+import ./keys
+import ./marker { reading_interval }
+import ./support { Support }
+
+pub view FieldGuide(on.close) {
+  <dialog.Dialog aria-label="Field guide" class="guide" on.close={on.close()}>
+    <div class="stack">
+      <header class="row">
+        <h2>"Field guide"</h2>
+        <button class="end" on.click={on.close()}>"Back to the face"</button>
+      </header>
+      <p>
+        "You're the site geologist on a {tunnel_length} m Alpine tunnel. It's dug in rounds, and you choose each one's length and support. Par is the time that it takes to follow all of the advice."
+      </p>
+      <p>
+        <strong>"Look ahead. "</strong>
+        "The forecast was made from the surface, so it misplaces bands and misses things. Hatched rock is only inferred. A probe shows the next {probe_reach} m."
+      </p>
+      <p>
+        <strong>"Match strength to load. "</strong>
+        "Water adds {water_load} to a rock's load, and each meter past its longest round adds {load_per_extra_meter}."
+      </p>
+      <Numbers/>
+      <p>
+        <strong>"Watch behind. "</strong>
+        "Walls that are held slow down. Some ground squeezes harder than it looks, and only the markers will tell you. Reinforce a section that speeds up, since it caves in at {collapse_millimeters.to_fixed(0)} mm. The face is on hold while one is accelerating, or hasn't been read for over {reading_interval} hours."
+      </p>
+      <shortcuts.Sheet commands={keys.commands}/>
+      <p class="muted">"The numbers are made up for play. Don't dig a real tunnel with them."</p>
+    </div>
+  </dialog.Dialog>
+}
+
+view Numbers() {
+  <ul class="numbers">
+    for rock in Rock.all {
+      <li data-rock={rock}><b>{rock.label}</b>"Load {rock.load}, up to {rock.span} m"</li>
+    }
+    for support in Support.all {
+      <li data-support={support}>
+        <b>"{support.numeral}. {support.label}"</b>"Strength {support.strength}"
+      </li>
+    }
+  </ul>
+}

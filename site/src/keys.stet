@@ -1,0 +1,21 @@
+// The keyboard's shortcuts.
+import widgets/shortcuts { Command }
+import ./session
+
+pub type Action = follow | advance | probe | read_markers
+
+pub const commands: List<Command<Action>> = [
+  Command { id: :follow, label: "Follow the advice", keys: "f" },
+  Command { id: :advance, label: "Dig the planned round", keys: "a" },
+  Command { id: :probe, label: "Drill a probe", keys: "p" },
+  Command { id: :read_markers, label: "Read the markers", keys: "r" },
+]
+
+pub fn run(pressed: Action) {
+  match pressed {
+    :follow => session.follow_advice()
+    :advance => session.give(:advance(session.plan else return))
+    :probe => session.give(:probe)
+    :read_markers => session.give(:read_markers)
+  }
+}
