@@ -91,3 +91,13 @@ svg [data-evidence="inferred"] .water { opacity: 0.25 }
 
 /* In their usual corner, the zoom buttons would cover the end of the scale. */
 .zoomable-buttons { inset: 8px auto auto 8px }
+
+@media (max-width: 1150px) {
+  .desk { grid-template-columns: 1fr 1fr }
+}
+
+@media (max-width: 700px) {
+  .console { padding-inline: 8px }
+  .desk { grid-template-columns: minmax(0, 1fr) }
+  .figures { column-gap: 18px }
+}

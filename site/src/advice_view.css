@@ -23,3 +23,8 @@ h3 { margin: 0; font-size: 1.25rem }
 .news { margin: 0; padding: 0; color: var(--muted-foreground); font-size: 0.8rem; list-style: none }
 .news li { margin: 0; padding: 3px 0; border-top: 1px solid var(--border); line-height: 1.3 }
 .news li:first-child { color: var(--foreground); font-weight: 600 }
+
+@media (700px < width <= 1150px) {
+  .panel.advice { grid-column: span 2 }
+  .words { min-height: 6em }
+}

@@ -23,3 +23,14 @@ test "a key gets past neither a hold nor the end of the drive" {
   for key in ["r", "p", "a", "f"] { tab.press(key) }
   expect tab.texts(css("header .figures dd"))[2] == "40 h"
 }
+
+test "the page fits a phone and a tablet" {
+  set_time_limit(120s)
+  tab = open_drive(List.filled(6, dig(4, :shotcrete)))
+  for width in [360, 720] {
+    tab.resize(width, 800)
+    expect not tab.overflows_horizontally(css("html"))
+    expect not tab.overflows_horizontally(css(".planner"))
+      and not tab.overflows_horizontally(css(".creep"))
+  }
+}

@@ -11,3 +11,8 @@ text { fill: var(--muted-foreground); font-size: 11px }
 .course { fill: none; stroke: var(--input) }
 .fit { fill: none; stroke: var(--trend); stroke-width: 2.5; stroke-linecap: round }
 .reading { fill: var(--foreground); stroke: var(--card) }
+
+@media (max-width: 700px) {
+  .chart { overflow: visible }
+  text { font-size: 14px }
+}

@@ -16,3 +16,7 @@ h3 small { color: var(--muted-foreground); font-size: 0.85rem; font-weight: 400 
   font-weight: 600;
   white-space: nowrap;
 }
+
+@media (max-width: 420px) {
+  .figures { display: grid; grid-template-columns: 1fr 1fr }
+}

@@ -91,7 +91,7 @@ pub view TrendBadge(trend: Trend) {
 
 view Figures(watched: Marker, curve: Curve?) {
   <dl class="figures">
-    <div><dt>"Closed"</dt><dd>"{watched.latest().millimeters().to_fixed(1)} mm"</dd></div>
+    <div><dt>"Last read"</dt><dd>"{watched.latest().millimeters().to_fixed(1)} mm"</dd></div>
     <div><dt>"Speed"</dt><dd>{wording.measure(watched.speed(), "mm/day")}</dd></div>
     <div><dt>"Levels off at"</dt><dd>{wording.measure(curve?.final_millimeters(), "mm")}</dd></div>
     <div>

@@ -21,8 +21,10 @@ pub view Debrief(ending: Ending, mountain: Mountain) {
     // throw the ending away.
     <div class="row">
       <Tally/>
-      <button class="primary end" on.click={session.start(@next)}>"On to mountain {@next}"</button>
-      <button on.click={session.start(mountain.number)}>"Try this one again"</button>
+      <div class="row end">
+        <button class="primary" on.click={session.start(@next)}>"On to mountain {@next}"</button>
+        <button on.click={session.start(mountain.number)}>"Try this one again"</button>
+      </div>
     </div>
     <div class="strips">
       <Strip label="Forecast" line={mountain.forecast} evidence={:inferred}/>

@@ -1,4 +1,4 @@
-.records { --background: var(--card); padding-top: 6px }
+.records { padding-top: 6px; background: var(--background) }
 
 @media screen {
   .record { max-height: 24rem }

@@ -42,7 +42,7 @@ pub view Records() {
 
 view Markers() {
   live columns = [
-    section_column, column("trend", "Trend"), column("closed", "Closed"),
+    section_column, column("trend", "Trend", width: 170), column("closed", "Last read"),
     column("speed", "Speed"), column("readings", "Readings"), column("hours_left", "Reading due"),
   ]
   live table = data_table.table(

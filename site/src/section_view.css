@@ -1,5 +1,6 @@
-.cross-section { position: relative; padding: 0; overflow: hidden }
+.cross-section { container-type: inline-size; position: relative; padding: 0; overflow: hidden }
 .versions { position: absolute; top: 8px; right: 8px }
+.frame { height: 25cqw }
 svg { display: block; width: 100% }
 text { text-anchor: middle; user-select: none }
 
@@ -29,3 +30,8 @@ text { text-anchor: middle; user-select: none }
 }
 
 @keyframes appear { from { opacity: 0 } }
+
+@media (max-width: 700px) {
+  .frame { height: 75cqw }
+  .cross-section:has(.versions) .frame { height: 54cqw }
+}

@@ -1,5 +1,5 @@
 // The cross-section through the mountain.
-import extra/zoomable { Zoomable }
+import extra/zoomable { Zoom, Zoomable }
 import ./creep { Trend }
 import ./ground { Band, Ground, Rock, bands_of, tunnel_length }
 import ./outlook { Meter }
@@ -11,26 +11,13 @@ import ./truth_view { TrueRock }
 import ./tunnel_view { Lamp, Tunnel }
 
 const core_radius = 8
+const phone_zoom = 3.0
 
 pub view CrossSection() {
   var shows_truth = true
-  live skyline = scene.skyline(session.number)
 
   <section class="panel cross-section" aria-label="Cross-section">
-    <Zoomable label="Cross-section of the mountain" most={4.0}>
-      <svg viewBox="0 0 {scene.width} {scene.height}">
-        <scenery.Backdrop/>
-        <clipPath id="mountain"><path d={@skyline}/></clipPath>
-        <g clip-path="url(#mountain)">
-          <LikelyRock/>
-          if @shows_truth and session.revealed is some(mountain) { <TrueRock mountain={mountain}/> }
-        </g>
-        <scenery.Snow skyline={@skyline}/>
-        <SeenRock/>
-        <Tunnel/>
-        <Scale/>
-      </svg>
-    </Zoomable>
+    <Drawing shows_truth={@shows_truth}/>
     if session.revealed is not none {
       <div class="segmented versions" role="group" aria-label="Which section to show">
         <button aria-pressed={not @shows_truth} on.click={@shows_truth = false}>
@@ -41,6 +28,37 @@ pub view CrossSection() {
     }
     <Legend/>
   </section>
+}
+
+view Drawing(shows_truth: Bool) {
+  var zoom = Zoom()
+  live skyline = scene.skyline(session.number)
+
+  // A phone has no room for the whole mountain, so there the view stays close to the face.
+  task follow_face {
+    restart on session.book.face
+
+    if session.ending is none and Window.matches_media("(max-width: 700px)") {
+      @zoom = Zoom(scale: phone_zoom, x: F64(x_of(session.book.face)) / F64(scene.width))
+    }
+  }
+
+  <div class="frame">
+    <Zoomable label="Cross-section of the mountain" zoom={edit @zoom} most={5.0} fills={true}>
+      <svg viewBox="0 0 {scene.width} {scene.height}">
+        <scenery.Backdrop/>
+        <clipPath id="mountain"><path d={@skyline}/></clipPath>
+        <g clip-path="url(#mountain)">
+          <LikelyRock/>
+          if shows_truth and session.revealed is some(mountain) { <TrueRock mountain={mountain}/> }
+        </g>
+        <scenery.Snow skyline={@skyline}/>
+        <SeenRock/>
+        <Tunnel/>
+        <Scale/>
+      </svg>
+    </Zoomable>
+  </div>
 }
 
 // The whole mountain is drawn as inferred, even above and below the finished tunnel.

@@ -39,7 +39,13 @@ view DugSection(index: Size, section: Section) {
   live width = section.length * scene.pixels_per_meter
   live middle = scene.middle_of(section.from, section.to())
 
-  <g class="dug" data-support={section.support} on.click={session.select(index)}>
+  // The click is a shortcut. The keyboard has the buttons above the chart and in the tables.
+  <g
+    class="dug"
+    role="presentation"
+    data-support={section.support}
+    on.click={session.select(index)}
+  >
     <rect class="bore" x={@left} y={scene.roof} width={@width} height={scene.floor - scene.roof}/>
     <rect class="lining" x={@left} y={scene.roof} width={@width} height="11"/>
     <text class="support-class" x={@middle} y={scene.roof + 9}>{section.support.numeral}</text>
