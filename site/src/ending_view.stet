@@ -44,6 +44,7 @@ view Verdict(ending: Ending) {
         <h3 class="success">"Breakthrough, and every section is settling"</h3>
         <p>
           "It took {session.book.hour} h, {wording.against_par(session.book.hour - session.par_hours)}."
+          if session.holds_ignored > 0 { " The time doesn't count, since you dug against a hold." }
         </p>
       }
       :caved_in(section) => {
@@ -66,7 +67,7 @@ view Tally() {
     <div><dt>"Probes"</dt><dd>"{session.book.holes.size}"</dd></div>
     <div><dt>"Reinforcements"</dt><dd>"{session.book.reinforcements.size}"</dd></div>
     <div>
-      <dt>"Holds ignored"</dt><dd>"{session.diary.count(entry => entry.is_against_hold)}"</dd>
+      <dt>"Holds ignored"</dt><dd>"{session.holds_ignored}"</dd>
     </div>
   </dl>
 }

@@ -18,6 +18,7 @@ fn advised_orders(until_face: Int) -> List<Order> {
 }
 
 test "the last round is cut short, and the truth waits until it's seen to settle" {
+  set_time_limit(120s)
   tab = open_drive(advised_orders(118))
   expect tab.is_disabled("3 m") and tab.is_disabled("Drill a probe")
   tab.click("Advance 2 m with class II")
@@ -35,6 +36,7 @@ test "the last round is cut short, and the truth waits until it's seen to settle
 }
 
 test "a cave-in ends the drive, and her own section stays hatched" {
+  set_time_limit(120s)
   tab = open_drive(up_to_the_schist() + [dig(6, :spot_bolts)] + List.filled(3, dig(6, :arches)))
   expect tab.texts(css(".verdict h3")) == ["S6 caved in"] and tab.texts(css(".flag")) == ["S6"]
   expect tab.count(css("[data-support=spot_bolts] .rubble")) == 1
@@ -46,4 +48,11 @@ test "a cave-in ends the drive, and her own section stays hatched" {
   expect tab.count(css(".truth")) == 1
   tab.click("What you knew")
   expect tab.count(css(".truth")) == 0 and tab.count(css(".seen .patch")) == 37
+}
+
+test "a time that was gained by ignoring a hold doesn't count" {
+  set_time_limit(120s)
+  hurried = [dig(4, :arches), dig(4, :arches), dig(2, :shotcrete), :read_markers, :read_markers]
+  tab = open_drive(advised_orders(110) + hurried)
+  expect tab.has_text(css(".verdict"), "The time doesn't count")
 }

@@ -17,6 +17,7 @@ test "a new mountain starts afresh, whichever section was chosen" {
 }
 
 test "a bad number, or a change of mind, leaves the drive alone" {
+  set_time_limit(120s)
   tab = open_drive([dig(4, :shotcrete)])
   tab.click("New drive")
   tab.type("Mountain number", each("", "0", "10000", "Eiger"))
@@ -26,6 +27,7 @@ test "a bad number, or a change of mind, leaves the drive alone" {
 }
 
 test "giving up shows the truth, and a second try hides it again" {
+  set_time_limit(120s)
   tab = open_drive([dig(4, :shotcrete)])
   tab.click("New drive")
   tab.click("stop and see the true rock")

@@ -12,11 +12,13 @@ import ./outlook
 import ./par
 import ./support { Plan, Support }
 
+const first_plan = Plan { length: 4, support: :shotcrete }
+
 live saved = storage.slot("drive", Saved {}, on.outside_change: forget_choices())
 live replayed = history.replay(@saved.value)
 live current = @replayed.drive
 
-var chosen_plan = Plan { length: 4, support: :shotcrete }
+var chosen_plan: Plan? = none
 var chosen_section: Size? = none
 
 pub live number = @current.mountain.number
@@ -24,6 +26,7 @@ pub live book = @current.book
 pub live ending = @replayed.ending
 pub live par_hours = par.par_hours(Mountain(@number))
 pub live diary = @replayed.diary
+pub live holds_ignored = @diary.count(entry => entry.is_against_hold)
 pub live likely = outlook.cross_section(@book, @current.mountain.forecast)
 pub live trends = @book.markers.map(creep.trend_of)
 pub live recommended = advise(@book)
@@ -45,15 +48,21 @@ live troubled = if @ending is some(:caved_in(section)) {
 live most_telling =
   @trends.find_last_where(trend => trend != :too_early) else @book.section_indexes().first()
 
+// Until she chooses otherwise, the next round is like the last.
+live wanted_plan = @chosen_plan else @last_plan else first_plan
+
+live last_plan =
+  @book.sections.last().map(last => Plan { length: last.length, support: last.support })
+
 live meters_to_dig = if @ending is none { @book.meters_left() } else { 0 }
 
 // The last round is cut short at the far portal, and after that there's none to plan.
-pub live plan = RoundLength.of(min(@chosen_plan.length, @meters_to_dig))
-  .map(length => Plan { ..@chosen_plan, length })
+pub live plan = RoundLength.of(min(@wanted_plan.length, @meters_to_dig))
+  .map(length => Plan { ..@wanted_plan, length })
 
-pub fn choose_length(length: RoundLength) { @chosen_plan.length = length }
+pub fn choose_length(length: RoundLength) { @chosen_plan = Plan { ..@wanted_plan, length } }
 
-pub fn choose_support(support: Support) { @chosen_plan.support = support }
+pub fn choose_support(support: Support) { @chosen_plan = Plan { ..@wanted_plan, support } }
 
 pub fn can_give(order: Order) -> Bool { @ending is none and @current.accepts(order) }
 
@@ -79,7 +88,6 @@ pub action give(order: Order) {
 
 pub fn follow_advice() {
   order = @recommended?.order else return
-  if order is :advance(advised) { @chosen_plan = advised }
   @chosen_section = none
   carry_out(order)
 }
@@ -90,7 +98,7 @@ fn carry_out(order: Order) {
 
   // The chart stays on a section that's been reinforced, until the face moves on.
   if order is :reinforce(section, _) { @chosen_section = section }
-  if order is :advance(_) { @chosen_section = none }
+  if order is :advance(_) { (@chosen_section, @chosen_plan) = (none, none) }
 }
 
 pub fn start(mountain: MountainNumber) {
@@ -103,5 +111,5 @@ pub fn give_up() { @saved.change(it => it.has_given_up = true) }
 // When the drive is replaced, the chosen section may be gone, and an open question is out of date.
 fn forget_choices() {
   give.stop()
-  @chosen_section = none
+  (@chosen_section, @chosen_plan) = (none, none)
 }

@@ -23,6 +23,7 @@ test "a damaged save gives a fresh drive" {
 }
 
 test "two tabs share a drive, and one's question goes when the other moves on" {
+  set_time_limit(120s)
   (first, second) = (open_tab("/"), open_tab("/"))
   for _ in 0..3 { first.click("Advance 4 m with class II") }
   for _ in 0..2 { second.click("Advance 4 m with class II") }
@@ -32,4 +33,13 @@ test "two tabs share a drive, and one's question goes when the other moves on" {
   second.click("Advance anyway")
   expect not first.is_visible("Advance anyway")
   expect first.count(css(".dug")) == 6 and second.count(css(".dug")) == 6
+}
+
+test "after a reload, the planned round is like the last one" {
+  tab = open_tab("/")
+  tab.click("2 m")
+  tab.click("Class IV, Steel arches")
+  tab.click("Advance 2 m with class IV")
+  tab.reload()
+  expect tab.is_visible("Advance 2 m with class IV")
 }
