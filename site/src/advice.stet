@@ -56,7 +56,12 @@ pub fn advise(book: Logbook) -> Advice? {
     }
   }
 
-  claim if result is none { book.face == ground.tunnel_length }
+  // Until the tunnel is through, there's always advice, and the crew can carry it out.
+  claim if result is some(given) {
+    given.order.is_possible(book)
+  } else {
+    book.face == ground.tunnel_length
+  }
 
   if answer_hold(book) is some(advice) { return advice }
   if doubt(book) is some(reason) { return read_because(reason) }
@@ -77,7 +82,9 @@ fn move_on(book: Logbook) -> Advice {
 // The section that has closed the most is dealt with first.
 fn answer_hold(book: Logbook) -> Advice? {
   claim (result is not none) == is_on_hold(book)
-  claim result?.order is not some(:advance(_))
+  claim if result is some(given) {
+    given.order is not :advance(_) and given.order.is_possible(book)
+  }
 
   accelerating = book.section_indexes().filter(index => book.markers[index].is_accelerating())
   for section in accelerating.sorted_by(index => -book.markers[index].latest().microns) {
@@ -96,6 +103,8 @@ fn answer_hold(book: Logbook) -> Advice? {
 // The lightest unused remedy that makes up what a section is known to lack. It's none while the
 // last one hasn't had the three readings that it takes to judge it.
 fn next_remedy(book: Logbook, index: Size) -> Remedy? {
+  claim if result is some(remedy) { not book.has_remedy(index, remedy) }
+
   if book.reinforcements_of(index).last() is some(latest) {
     if book.markers[index].readings.count(reading => reading.hour >= latest.hour) < 3 {
       return none
@@ -111,6 +120,8 @@ fn next_remedy(book: Logbook, index: Size) -> Remedy? {
 
 // Something short of a hold that another reading would clear up.
 fn doubt(book: Logbook) -> Reason? {
+  claim if book.markers.is_empty() { result is none }
+
   for index, marker in book.markers {
     match trend_of(marker) {
       :creeping => return :not_settling(index)

@@ -1,4 +1,4 @@
-import test_tabs { css, open_tab }
+import test_tabs { BrowserTab, css, open_tab }
 import ./helpers { dig }
 import ./page_helpers { open_drive }
 
@@ -32,5 +32,24 @@ test "the page fits a phone and a tablet" {
     expect not tab.overflows_horizontally(css("html"))
     expect not tab.overflows_horizontally(css(".planner"))
       and not tab.overflows_horizontally(css(".creep"))
+  }
+}
+
+// The brief's three rules, as far as they can be read off the page.
+fn keeps_the_rules(tab: BrowserTab) -> Bool {
+  has_alarm = tab.count(css(".lamps :is([data-trend=accelerating], .overdue)")) > 0
+  says_advance = tab.texts(css(".advice h3")).any(title => title.starts_with("Advance"))
+  is_hatched = tab.count(css(".band")) == tab.count(css(".band .hatching"))
+  hides_truth = tab.count(css(".truth")) == 0 or tab.count(css(".debrief")) == 1
+  has_classes = tab.count(css(".dug")) == tab.count(css(".support-class"))
+  not (has_alarm and says_advance) and is_hatched and hides_truth and has_classes
+}
+
+test "the page keeps its rules under random use" {
+  set_time_limit(5m)
+  tab = open_drive(List.filled(5, dig(4, :shotcrete)))
+  for _ in 0..60 {
+    tab.run_random_steps(1)
+    expect keeps_the_rules(tab)
   }
 }

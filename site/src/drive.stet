@@ -46,6 +46,8 @@ pub type Drive {
   pub readonly caved_in: Size? = none,
   walls: List<Wall> = [],
 }
+  // What the logbook says was seen is what's really there.
+  claim every meter, seen in @book.seen { seen == @mountain.truth[meter] }
 
 pub fn Drive.new(take mountain: Mountain) -> Drive { Drive { mountain, book: Logbook() } }
 

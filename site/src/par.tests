@@ -26,4 +26,8 @@ test "the advice recovers from any one round, however rash" (
   played.carry_out(:advance(mistake))
   follow_advice(edit played)
   expect played.caved_in is none and played.book.face == 120
+
+  // Nothing was quietly failing when the tunnel was handed over.
+  for _ in 0..24 { played.carry_out(:read_markers) }
+  expect played.caved_in is none and not advice.is_on_hold(played.book)
 }

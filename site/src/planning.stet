@@ -14,6 +14,9 @@ pub fn is_sound(plan: Plan, ahead: [Ground]) -> Bool {
 // doesn't reach far enough for a full round.
 pub fn best_plan(book: Logbook) -> Plan? {
   claim if result is some(plan) { is_sound(plan, book.probed_ahead()) }
+  claim if book.probed_ahead().size >= min(longest_round, book.meters_left()) > 0 {
+    result is not none
+  }
 
   ahead = book.probed_ahead()
   if ahead.size < book.meters_left() and ahead.all(meter => meter.rock.span > ahead.size) {
@@ -26,6 +29,9 @@ pub fn best_plan(book: Logbook) -> Plan? {
 
 // The longest come first, so that they win a tie.
 fn careful_plans(ahead: [Ground], least_strength: Int) -> List<Plan> {
+  // A single meter of any ground can be dug soundly.
+  claim ahead.is_empty() or (result.last() is some(shortest) and is_sound(shortest, ahead))
+
   var plans = List<Plan>()
   for length in reverse 1..=min(longest_round, ahead.size) {
     round = ahead[..length]
