@@ -1,4 +1,4 @@
-import ./helpers { dig, drive_after, up_to_the_schist }
+import ./helpers { dig, drive_after, meters_of, up_to_the_schist }
 
 fn advice_after(orders: [Order]) -> Advice {
   advise(drive_after(orders).book) else panic("the tunnel is finished")
@@ -32,4 +32,16 @@ test "the section that has closed the most comes first, with a remedy that's str
     + [dig(3, :spot_bolts), dig(6, :spot_bolts)]
     + List.filled(8, Order.read_markers)
   expect advice_after(orders).order == :reinforce(5, :new_lining)
+}
+
+test "a wall that keeps a steady speed is read again before the next round" {
+  var book = Logbook()
+  book.record_probe(meters_of(20, :gneiss))
+  book.record_advance(meters_of(4, :gneiss), :shotcrete)
+  for hour in 1..=2 {
+    book.pass_hour()
+    book.record_reading(0, hour * 400)
+  }
+
+  expect advise(book) == read_because(:not_settling(0))
 }

@@ -10,6 +10,7 @@ test "following the advice does what it says" {
   tab.click("Follow the advice")
   tab.click("1 m")
   expect headline(tab) == ["Clear to advance", "Advance 4 m with class II"]
+  expect tab.texts(css(".advice .hours")) == ["8 h"]
   tab.click("Follow the advice")
   expect tab.texts(css("header .figures dd"))[..3] == ["4 of 120 m", "Day 1, 19:00", "13 h"]
 }

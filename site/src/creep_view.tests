@@ -43,6 +43,9 @@ test "bolts go into the chosen section once, and its alarm lasts until a reading
   expect tab.texts(css(".creep .trend")) == ["Accelerating"] and figures(tab)[2] == "–"
   tab.click("Long bolts for S2")
   expect tab.is_disabled("Long bolts for S2") and not tab.is_disabled("Closed ring for S2")
+
+  // The bolts were begun four hours after the section was dug.
+  expect tab.attribute(css(".remedy"), "d")?.starts_with("M 117.3") == true
   expect tab.texts(css(".remedy-label")) == ["Long bolts"]
   expect tab.count(css(".added")) == 1 and tab.count(css("[data-support=spot_bolts] .added")) == 1
   expect tab.attribute(css(".lamps > :nth-child(2) .lamp"), "data-trend") == "accelerating"

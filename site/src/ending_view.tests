@@ -32,6 +32,10 @@ test "the last round is cut short, and the truth waits until it's seen to settle
   expect tab.texts(css(".truth text"))
     == ["Gneiss", "Squeezing schist", "Granite", "Schist", "Fault", "Granite", "Fault", "Gneiss"]
   expect tab.count(css(".truth .water")) == 4
+
+  // The last fault crosses the tunnel from 100 m to 105 m.
+  corners = tab.attribute(css(".true-band:nth-child(7) .color"), "points") else ""
+  expect corners.contains("1000.0,224") and corners.contains("1045.0,224")
   expect tab.is_disabled("Read the markers") and not tab.is_visible("Follow the advice")
 }
 

@@ -34,6 +34,7 @@ test "the face is hatched while any of the round is unprobed" {
 test "a longer round raises the load until the class is too light" {
   tab = open_tab("/")
   expect tab.texts(css(".bar b")) == ["20", "24"]
+  expect tab.attribute(css(".bar[data-support] .fill"), "style")?.contains("40%") == true
   tab.click("5 m")
   expect tab.texts(css(".caution")) == ["Over 4 m loosens gneiss."]
   tab.click("6 m")

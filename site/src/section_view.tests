@@ -21,3 +21,15 @@ test "a probe draws twenty meters of core, and moves the schist from 16 m to 19 
   expect tab.count(css(".seen .patch")) == 20 and tab.count(css(".band .hatching")) == 7
   expect tab.texts(css(".band-label"))[..3] == ["Gneiss", "Schist", "Granite?"]
 }
+
+test "a probe shows only a thin core, from the face to where it stopped" {
+  tab = open_tab("/")
+  tab.click("Drill a probe")
+  tab.click("Advance 4 m with class II")
+  tab.click("2 m")
+  expect tab.attribute(css(".seen > :nth-child(4) .color"), "height") == "62"
+  expect tab.attribute(css(".seen > :nth-child(5) .color"), "height") == "16"
+  expect tab.attribute(css(".core"), "x") == "136" and tab.attribute(css(".core"), "width") == "144"
+  expect tab.attribute(css(".planned"), "x") == "136"
+  expect tab.attribute(css(".planned"), "width") == "18"
+}

@@ -43,3 +43,10 @@ test "after a reload, the planned round is like the last one" {
   tab.reload()
   expect tab.is_visible("Advance 2 m with class IV")
 }
+
+test "the drive goes on when the browser can't save it" {
+  tab = open_tab("/")
+  tab.set_storage_full(true)
+  for _ in 0..3 { tab.click("Follow the advice") }
+  expect tab.count(css(".dug")) == 2
+}

@@ -1,0 +1,14 @@
+import ./advice { advise }
+import ./drive { Order }
+import ./helpers { dig, drive_after, up_to_the_schist }
+
+fn explanation_after(orders: [Order]) -> Text? {
+  book = drive_after(orders).book
+  explain(try advise(book), book)
+}
+
+test "it says whether a new section is watched for its support or for its rock" {
+  expect explanation_after([dig(4, :spot_bolts)])?.starts_with("S1 has less support") == true
+  in_schist = up_to_the_schist() + [dig(3, :girders), :read_markers, dig(3, :girders)]
+  expect explanation_after(in_schist)?.starts_with("S6 is new, and in weak rock.") == true
+}
