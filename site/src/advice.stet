@@ -39,6 +39,13 @@ pub fn is_on_hold(book: Logbook) -> Bool {
   book.markers.any(marker => marker.is_accelerating() or marker.is_overdue(book.hour))
 }
 
+// The tunnel is through, and every section is settling or settled, by a reading that isn't overdue.
+pub spec fn is_fit_to_hand_over(book: Logbook) -> Bool {
+  book.face == ground.tunnel_length and every marker in book.markers {
+    (trend_of(marker) is :settling | :settled) and book.hour - marker.latest().hour <= 24
+  }
+}
+
 // There's no advice once the tunnel is through and every section is settling.
 pub fn advise(book: Logbook) -> Advice? {
   // Advancing is never recommended while a section is accelerating or its reading is overdue, and
@@ -56,12 +63,9 @@ pub fn advise(book: Logbook) -> Advice? {
     }
   }
 
-  // Until the tunnel is through, there's always advice, and the crew can carry it out.
-  claim if result is some(given) {
-    given.order.is_possible(book)
-  } else {
-    book.face == ground.tunnel_length
-  }
+  // There's advice until the tunnel can be handed over, and the crew can always carry it out.
+  claim (result is none) == is_fit_to_hand_over(book)
+  claim if result is some(given) { given.order.is_possible(book) }
 
   if answer_hold(book) is some(advice) { return advice }
   if doubt(book) is some(reason) { return read_because(reason) }
@@ -120,9 +124,16 @@ fn next_remedy(book: Logbook, index: Size) -> Remedy? {
 
 // Something short of a hold that another reading would clear up.
 fn doubt(book: Logbook) -> Reason? {
-  claim if book.markers.is_empty() { result is none }
+  proved require not is_on_hold(book)
+  spec are_all_settling = every marker in book.markers { trend_of(marker) is :settling | :settled }
+  claim if are_all_settling { result is none }
+  claim if result is none and book.meters_left() == 0 { are_all_settling }
 
   for index, marker in book.markers {
+    invariant if book.meters_left() == 0 {
+      every earlier in 0..index { trend_of(book.markers[earlier]) is :settling | :settled }
+    }
+
     match trend_of(marker) {
       :creeping => return :not_settling(index)
       :too_early if needs_watching(book, index) => return :no_trend_yet(index)

@@ -45,3 +45,28 @@ test "a wall that keeps a steady speed is read again before the next round" {
 
   expect advise(book) == read_because(:not_settling(0))
 }
+
+// A tunnel that's through. Its walls have stopped, but for one, which closed by these microns.
+fn through_with(section: Size, closures: [Size]) -> Logbook {
+  var book = Logbook()
+  for _ in 0..20 { book.record_advance(meters_of(6, :granite), :spot_bolts) }
+  for step in 0..2 {
+    for _ in 0..10 { book.pass_hour() }
+    for other in 0..20 {
+      if other != section { book.record_reading(other, 0) }
+    }
+
+    if closures.get(step) is some(microns) { book.record_reading(section, microns) }
+  }
+
+  book
+}
+
+test "any one section that isn't seen to be settling keeps the tunnel from being handed over" {
+  odd: Size = each(0, 7, 19)
+  expect advise(through_with(odd, [8000, 12_000])) is none
+  expect advise(through_with(odd, [8000])) == read_because(:no_trend_yet(odd))
+  expect advise(through_with(odd, [100, 200])) == read_because(:not_settling(odd))
+  expect advise(through_with(odd, [80_000, 120_000])) == read_because(:not_settling(odd))
+  expect advise(through_with(odd, [100, 201]))?.reason == :accelerating(odd)
+}

@@ -24,8 +24,7 @@ pub fn Curve.millimeters_at(self, hour: F64) -> F64 {
 
 // Where the curve levels off, if it does.
 pub fn Curve.final_millimeters(self) -> F64? {
-  if @growth > slowest_fade { return none }
-  @start.millimeters() - @speed / @growth
+  if @growth <= slowest_fade { @start.millimeters() - @speed / @growth } else { none }
 }
 
 // How far a wall moves in this many hours, if its speed starts at 1.
@@ -82,10 +81,24 @@ pub table Trend | label: Str {
 pub fn trend_of(marker: Marker) -> Trend {
   // A fit can't smooth an alarm away.
   claim (result == :accelerating) == marker.is_accelerating()
+  claim (result == :too_early) == (marker.readings.size < 3)
+
+  // A wall is settling when it isn't speeding up, and its curve levels off short of a cave-in.
+  claim (result is :settling | :settled)
+    == (not marker.is_accelerating() and levels_off_safely(marker))
 
   if marker.is_accelerating() { return :accelerating }
   curve = fit(marker.readings) else return :too_early
   final = curve.final_millimeters() else return :creeping
-  if final >= collapse_millimeters { return :creeping }
+
+  // Put this way round, a fit that isn't a number can't pass for a safe one.
+  if not (final < collapse_millimeters) { return :creeping }
   if final - marker.latest().millimeters() < settled_within { :settled } else { :settling }
+}
+
+spec fn levels_off_safely(marker: Marker) -> Bool {
+  fit(marker.readings) is some(curve)
+    and curve.growth < 0.0
+    and curve.final_millimeters() is some(final)
+    and final < 150.0
 }

@@ -2,7 +2,7 @@
 // replayed from those, so no saved text can put the logbook in a state that its rules forbid.
 import fields { Fields }
 import json { Json }
-import ./advice { advise, is_on_hold }
+import ./advice { advise, is_fit_to_hand_over, is_on_hold }
 import ./drive { Drive, Order }
 import ./ground { bands_of }
 import ./logbook { Logbook, section_name }
@@ -39,8 +39,13 @@ pub fn replay(saved: Saved) -> History {
 }
 
 fn ending_of(played: Drive, has_given_up: Bool) -> Ending? {
+  claim (result == :handed_over) == (played.caved_in is none and is_fit_to_hand_over(played.book))
+
+  // Whatever the fit says, nobody is handed a tunnel with an alarm or a barely watched section.
   claim if result == :handed_over {
-    played.book.meters_left() == 0 and not is_on_hold(played.book)
+    played.book.meters_left() == 0
+      and not is_on_hold(played.book)
+      and every marker in played.book.markers { marker.readings.size >= 3 }
   }
 
   if played.caved_in is some(section) { return :caved_in(section) }
