@@ -3,7 +3,7 @@
 import json { Json }
 import ./ground
 import ./logbook { Logbook }
-import ./marker { collapse_microns }
+import ./marker { Reading, collapse_microns }
 import ./mountain { Mountain }
 import ./support { Plan, Remedy }
 import ./wall { Wall }
@@ -48,34 +48,86 @@ pub type Drive {
 }
   // What the logbook says was seen is what's really there.
   claim every meter, seen in @book.seen { seen == @mountain.truth[meter] }
+  // Every wall has a marker.
+  claim @walls.size == @book.markers.size
 
 pub fn Drive.new(take mountain: Mountain) -> Drive { Drive { mountain, book: Logbook() } }
 
 pub fn Drive.accepts(self, order: Order) -> Bool { @caved_in is none and order.is_possible(@book) }
 
+spec fn has_finished(order: Order, before: Drive, after: Drive) -> Bool {
+  before.accepts(order) and after.caved_in is none
+}
+
 // An order that isn't accepted changes nothing, and one that a cave-in interrupts isn't finished.
 pub fn Drive.carry_out(edit self, order: Order) {
+  claim if not old @accepts(order) { identical(self, old self) }
+  claim if has_finished(order, old self, self) { @book.hour == old @book.hour + order.hours() }
+
+  // A reading adds each wall's true closure to its marker, and no other order touches a marker.
+  claim if order is :read_markers and has_finished(order, old self, self) {
+    has_read(@walls, old @book, @book)
+  } else {
+    every index, before in old @book.markers { identical(@book.markers[index], before) }
+  }
+
+  // So neither bolts nor time can make an alarm go away.
+  claim if order is not :read_markers {
+    every index, before in old @book.markers {
+      after = @book.markers[index]
+      (if before.is_accelerating() { after.is_accelerating() })
+        and (if before.is_overdue(old @book.hour) { after.is_overdue(@book.hour) })
+    }
+  }
+
   if not @accepts(order) { return }
 
   // The crew props a section before anything else, so a remedy helps from its first hour.
   if order is :reinforce(section, remedy) { @book.record_reinforcement(section, remedy) }
-  for _ in 0..order.hours() {
-    @pass_hour()
-    if @caved_in is not none { return }
-  }
+  @pass_hours(order.hours())
+  if @caved_in is not none { return }
 
   match order {
     :probe => @book.record_probe(@mountain.truth[@book.face..@book.face + probe_length(@book)])
-    :read_markers => for section, wall in @walls { @book.record_reading(section, wall.microns) }
+    :read_markers => @read_markers()
     :advance(plan) => @finish_round(plan)
     :reinforce(_, _) => {}
   }
 }
 
-fn Drive.pass_hour(edit self) {
-  @book.pass_hour()
-  for section, edit wall in @walls { wall.pass_hour(@book.strength(section)) }
-  @caved_in = @walls.find_where(wall => wall.microns >= collapse_microns)
+// The clock stops early at a cave-in.
+fn Drive.pass_hours(edit self, hours: Size) {
+  // The walls move unseen.
+  claim identical(@book.markers, old @book.markers) and @book.hour >= old @book.hour
+  claim if @caved_in is none { @book.hour == old @book.hour + hours }
+
+  for _ in 0..hours {
+    @book.pass_hour()
+    for section, edit wall in @walls { wall.pass_hour(@book.strength(section)) }
+    @caved_in = @walls.find_where(wall => wall.microns >= collapse_microns)
+    if @caved_in is not none { return }
+  }
+}
+
+fn Drive.read_markers(edit self) {
+  claim has_read(@walls, old @book, @book)
+
+  for section, wall in @walls {
+    invariant has_read(@walls[..section], old @book, @book)
+    invariant every index in section..@walls.size {
+      identical(@book.markers[index], old @book.markers[index])
+    }
+
+    @book.record_reading(section, wall.microns)
+  }
+}
+
+// Each of these walls has one new reading, which is its closure at this hour.
+spec fn has_read(walls: [Wall], before: Logbook, after: Logbook) -> Bool {
+  walls.size <= min(before.markers.size, after.markers.size) and every index, wall in walls {
+    after.markers[index].readings
+      == before.markers[index].readings + [Reading { hour: after.hour, microns: wall.microns }]
+  }
 }
 
 fn Drive.finish_round(edit self, plan: Plan) {

@@ -16,6 +16,30 @@ test "a marker is set as its round ends, and walls move between readings" {
     == [Reading { hour: 8, microns: 0 }, Reading { hour: 10, microns: 777 }]
 }
 
+// How far a wall in dry gneiss closes, behind each of these strengths for so many hours.
+fn closure_behind(spells: [(Int, Int)]) -> Size {
+  var wall = Wall(:gneiss, 20)
+  for (strength, hours) in spells {
+    for _ in 0..hours { wall.pass_hour(strength) }
+  }
+
+  wall.microns
+}
+
+test "each marker reads its own wall, which has moved behind its own support since it was dug" {
+  orders = [
+    dig(4, :shotcrete), dig(4, :spot_bolts), dig(2, :spot_bolts), :reinforce(1, :closed_ring),
+    :probe, :read_markers,
+  ]
+
+  // These jobs end at hours 8, 14, 19, 29, 34 and 36.
+  expect drive_after(orders).book.markers.map(marker => marker.latest()) == [
+    Reading { hour: 36, microns: closure_behind([(24, 28)]) },
+    Reading { hour: 36, microns: closure_behind([(14, 5), (34, 17)]) },
+    Reading { hour: 36, microns: closure_behind([(14, 17)]) },
+  ]
+}
+
 test "a remedy can be used once on a section, and only on one that's there" {
   bolt = Order.reinforce(0, :long_bolts)
   book = drive_after([bolt, dig(4, :shotcrete), bolt, bolt]).book

@@ -43,6 +43,8 @@ pub type Logbook {
   // Every section is watched, and every reinforcement belongs to one.
   claim @markers.size == @sections.size
   claim every added in @reinforcements { added.section < @sections.size }
+  // No reading is dated ahead of the clock, which would put off its alarm.
+  claim every marker in @markers { marker.latest().hour <= @hour }
 
 spec fn keeps_sections(before: Logbook, after: Logbook) -> Bool {
   every index, section in before.sections { after.sections.get(index) == section }
