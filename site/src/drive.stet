@@ -2,7 +2,7 @@
 // writes what they show into her logbook.
 import json { Json }
 import ./ground
-import ./logbook { Logbook }
+import ./logbook { Logbook, ProbeHole, Reinforcement, Section }
 import ./marker { Reading, collapse_microns }
 import ./mountain { Mountain }
 import ./support { Plan, Remedy }
@@ -53,7 +53,25 @@ pub type Drive {
 
 pub fn Drive.new(take mountain: Mountain) -> Drive { Drive { mountain, book: Logbook() } }
 
-pub fn Drive.accepts(self, order: Order) -> Bool { @caved_in is none and order.is_possible(@book) }
+pub fn Drive.accepts(self, order: Order) -> Bool {
+  // Short of a cave-in, any round that fits can be dug, and any section can be read or given a
+  // remedy that it hasn't had.
+  claim if @caved_in is none {
+    match order {
+      :probe => result == (@book.seen.size < min(@book.face + 20, 120))
+      :read_markers => result == (@book.sections.size > 0)
+      :advance(plan) => result == (@book.face + plan.length <= 120)
+      :reinforce(section, remedy) => result
+        == (section < @book.sections.size and every added in @book.reinforcements {
+          (added.section, added.remedy) != (section, remedy)
+        })
+    }
+  } else {
+    not result
+  }
+
+  @caved_in is none and order.is_possible(@book)
+}
 
 spec fn has_finished(order: Order, before: Drive, after: Drive) -> Bool {
   before.accepts(order) and after.caved_in is none
@@ -63,6 +81,36 @@ spec fn has_finished(order: Order, before: Drive, after: Drive) -> Bool {
 pub fn Drive.carry_out(edit self, order: Order) {
   claim if not old @accepts(order) { identical(self, old self) }
   claim if has_finished(order, old self, self) { @book.hour == old @book.hour + order.hours() }
+
+  // A finished round is recorded with the length and class that were ordered, and nothing else is.
+  claim if order is :advance(plan) and has_finished(order, old self, self) {
+    @book.sections
+      == old @book.sections + [
+        Section {
+          from: old @book.face,
+          length: plan.length,
+          support: plan.support,
+          finished_hour: @book.hour,
+        },
+      ]
+  } else {
+    @book.sections == old @book.sections
+  }
+
+  // A remedy is listed as it was ordered, and no other order touches that list.
+  claim if order is :reinforce(section, remedy) and old @accepts(order) {
+    @book.reinforcements
+      == old @book.reinforcements + [Reinforcement { section, remedy, hour: old @book.hour }]
+  } else {
+    @book.reinforcements == old @book.reinforcements
+  }
+
+  // A hole is recorded only where one was drilled, so no other rock can be drawn as probed.
+  claim if order is :probe and has_finished(order, old self, self) {
+    @book.holes == old @book.holes + [ProbeHole { from: @book.face, to: min(@book.face + 20, 120) }]
+  } else {
+    @book.holes == old @book.holes
+  }
 
   // A reading adds each wall's true closure to its marker, and no other order touches a marker.
   claim if order is :read_markers and has_finished(order, old self, self) {

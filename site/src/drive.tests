@@ -68,3 +68,13 @@ test "whatever is ordered, the logbook has the true ground and the class that wa
   expect book.seen == played.mountain.truth[..book.seen.size]
   expect book.sections.flat_map(section => List.filled(section.length, section.support)) == chosen
 }
+
+test "a remedy that a cave-in interrupts stays listed, after the earlier ones" {
+  neglect = [dig(6, :spot_bolts), :reinforce(0, :long_bolts)] + List.filled(2, dig(6, :arches))
+  ended = drive_after(up_to_the_schist() + neglect + [:reinforce(1, :new_lining)])
+  expect ended.caved_in == 5
+  expect ended.book.reinforcements == [
+    Reinforcement { section: 0, remedy: :long_bolts, hour: 46 },
+    Reinforcement { section: 1, remedy: :new_lining, hour: 94 },
+  ]
+}

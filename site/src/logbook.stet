@@ -32,8 +32,9 @@ pub type Logbook {
   claim every meter: Int {
     @sections.count(section => section.has(meter)) == if 0 <= meter < @face { 1 } else { 0 }
   }
-  // Nothing that's done later changes the record of a section.
+  // Nothing that's done later changes or drops the record of a section or of a reinforcement.
   claim every method { keeps_sections(old self, self) }
+  claim every method { keeps_reinforcements(old self, self) }
   // Ground has been seen just where it was dug or probed.
   claim @face <= @seen.size <= tunnel_length
   claim every meter in @face..@seen.size {
@@ -48,6 +49,10 @@ pub type Logbook {
 
 spec fn keeps_sections(before: Logbook, after: Logbook) -> Bool {
   every index, section in before.sections { after.sections.get(index) == section }
+}
+
+spec fn keeps_reinforcements(before: Logbook, after: Logbook) -> Bool {
+  every index, added in before.reinforcements { after.reinforcements.get(index) == added }
 }
 
 pub fn Logbook.new() -> Logbook { Logbook {} }
