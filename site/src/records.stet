@@ -16,6 +16,13 @@ pub data MarkerRow {
 pub MarkerRow is Fields
 
 pub fn marker_rows(book: Logbook) -> List<MarkerRow> {
+  // Each section has a row, with its own trend and its own deadline.
+  claim result.size == book.sections.size
+  claim every index, marker in book.markers {
+    (result[index].section, result[index].trend, result[index].hours_left)
+      == (index, creep.trend_of(marker), marker.latest().hour + 24 - book.hour)
+  }
+
   book.section_indexes().map(section => {
     marker = book.markers[section]
     MarkerRow {
@@ -36,8 +43,8 @@ pub fn support_rows(book: Logbook) -> List<SupportRow> {
   // The table has each section once, with its own meters and its own class.
   claim result.size == book.sections.size
   claim every index, dug in book.sections {
-    (result[index].from, result[index].to, result[index].support)
-      == (dug.from, dug.from + dug.length, dug.support)
+    (result[index].section, result[index].from, result[index].to, result[index].support)
+      == (index, dug.from, dug.from + dug.length, dug.support)
   }
 
   book.section_indexes().map(section => {
@@ -57,6 +64,14 @@ pub data ReinforcementRow { section: Size, from: Int, to: Int, remedy: Text, hou
 pub ReinforcementRow is Fields
 
 pub fn reinforcement_rows(book: Logbook) -> List<ReinforcementRow> {
+  // The table has each reinforcement once, with its own remedy and hour, and its section's meters.
+  claim result.size == book.reinforcements.size
+  claim every index, added in book.reinforcements {
+    (row, dug) = (result[index], book.sections[added.section])
+    (row.section, row.from, row.to, row.hour) == (added.section, dug.from, dug.from + dug.length, added.hour)
+      and row.remedy == added.remedy.label
+  }
+
   book.reinforcements.map(added => {
     dug = book.sections[added.section]
     ReinforcementRow {

@@ -1,6 +1,7 @@
 import test_tabs { BrowserTab, css }
 import ./helpers { dig }
 import ./page_helpers { open_drive }
+import ./support { Support }
 
 with test_tabs
 
@@ -19,6 +20,53 @@ test "reinforcement has its own list, and leaves the initial support as it was" 
     "S1 | 0–4 m | I Spot bolts | gneiss | Day 1, 12:00",
     "S2 | 4–6 m | III Girders | gneiss | Day 1, 20:00",
   ]
+}
+
+// No row's position is its section's number, and the orders between them are of every kind.
+test "each reinforcement keeps its own row, whatever is ordered after it" {
+  tab = open_drive([
+    dig(4, :shotcrete), dig(2, :girders), dig(3, :arches), :reinforce(2, :new_lining),
+    :read_markers, :reinforce(0, :long_bolts), :probe, :reinforce(0, :closed_ring),
+    :reinforce(1, :long_bolts),
+  ])
+  listed: List<Text> = [
+    "S3 | 6–9 m | New lining | Day 2, 11:00",
+    "S1 | 0–4 m | Long bolts | Day 3, 09:00",
+    "S1 | 0–4 m | Closed ring | Day 3, 18:00",
+    "S2 | 4–6 m | Long bolts | Day 4, 04:00",
+  ]
+  tab.click("Later reinforcement")
+  expect rows(tab, 4) == listed
+  for button in ["Read the markers", "Advance 3 m with class IV", "Drill a probe"] {
+    tab.click(button)
+    expect rows(tab, 4) == listed
+  }
+}
+
+// A long table draws only the rows that are in view. This has the first three cells of them all.
+fn scrolled_rows(tab: BrowserTab, columns: Size) -> List<Text> {
+  var found = List<Text>()
+  loop {
+    shown = rows(tab, columns).map(row => row.split_text(" | ").list()[..3].join(" | "))
+    unseen = shown.filter(row => not found.has(row))
+    if unseen.is_empty() { return found }
+    found.append(unseen)
+    tab.scroll_by(css(".record"), 0.0, 350.0)
+  }
+}
+
+test "the longest drive has a row for every meter's class and for every remedy" {
+  set_time_limit(120s)
+  tab = open_drive(List
+    .filled_by(120, meter => meter)
+    .flat_map(meter => [dig(1, Support.all[meter % 4]), :reinforce(meter, :new_lining)]))
+  classes: List<Text> = ["I Spot bolts", "II Shotcrete", "III Girders", "IV Steel arches"]
+  tab.click("Initial support")
+  expect scrolled_rows(tab, 5)
+    == List.filled_by(120, at => "S{at + 1} | {at}–{at + 1} m | {classes[at % 4]}")
+  tab.click("Later reinforcement")
+  expect scrolled_rows(tab, 4)
+    == List.filled_by(120, at => "S{at + 1} | {at}–{at + 1} m | New lining")
 }
 
 test "the markers are listed from the face back, and each leads to its chart" {
