@@ -40,7 +40,8 @@ fn keeps_the_rules(tab: BrowserTab) -> Bool {
   has_alarm = tab.count(css(".lamps :is([data-trend=accelerating], .overdue)")) > 0
   says_advance = tab.texts(css(".advice h3")).any(title => title.starts_with("Advance"))
   is_hatched = tab.count(css(".band")) == tab.count(css(".band .hatching"))
-  hides_truth = tab.count(css(".truth")) == 0 or tab.count(css(".debrief")) == 1
+  is_over = tab.count(css(".debrief")) == 1 and tab.count(css("button:enabled .hours")) == 0
+  hides_truth = tab.count(css(".truth, .secrets, [data-evidence=revealed]")) == 0 or is_over
   has_classes = tab.count(css(".dug")) == tab.count(css(".support-class"))
   not (has_alarm and says_advance) and is_hatched and hides_truth and has_classes
 }

@@ -54,6 +54,18 @@ test "a cave-in ends the drive, and her own section stays hatched" {
   expect tab.count(css(".truth")) == 0 and tab.count(css(".seen .patch")) == 37
 }
 
+test "the truth is labeled, and comes just as the last button that gives an order goes" {
+  set_time_limit(120s)
+  (truth, orders) =
+    (css(".truth, .secrets, [data-evidence=revealed]"), css("button:enabled .hours"))
+  tab = open_drive([dig(4, :shotcrete)])
+  tab.click("New drive")
+  expect tab.count(truth) == 0 and tab.count(orders) == 7
+  tab.click("stop and see the true rock")
+  expect tab.count(truth) == 10 and tab.count(orders) == 0
+  expect tab.texts(css(".versions [aria-pressed=true]")) == ["The true rock"]
+}
+
 test "a time that was gained by ignoring a hold doesn't count" {
   set_time_limit(120s)
   hurried = [dig(4, :arches), dig(4, :arches), dig(2, :shotcrete), :read_markers, :read_markers]

@@ -6,7 +6,8 @@ import ./advice { advise, is_fit_to_hand_over, is_on_hold }
 import ./drive { Drive, Order }
 import ./ground { bands_of }
 import ./logbook { Logbook, section_name }
-import ./mountain { Mountain, MountainNumber }
+import ./mountain { Line, Mountain, MountainNumber }
+import ./support { Plan }
 import ./wording { stretch }
 
 pub data Saved {
@@ -23,9 +24,38 @@ pub Entry is Fields
 
 pub type Ending = handed_over | caved_in(Size) | given_up
 
-pub data History { drive: Drive, diary: List<Entry>, ending: Ending? }
+// The drive is private, since it has the true rock.
+pub type History { drive: Drive, pub readonly diary: List<Entry>, pub readonly ending: Ending? }
+  claim if @ending is none { @drive.caved_in is none }
+
+pub fn History.number(self) -> MountainNumber { @drive.mountain.number }
+
+pub fn History.forecast(self) -> read Line { @drive.mountain.forecast }
+
+pub fn History.book(self) -> read Logbook { @drive.book }
+
+pub fn History.accepts(self, order: Order) -> Bool { @ending is none and @drive.accepts(order) }
+
+// This is the only way to the true rock, since package.stet stops the views making a Mountain.
+pub fn History.revealed(self) -> Mountain? {
+  // The truth is out exactly when no more orders can be given.
+  claim (result is not none) == every order: Order { not @accepts(order) }
+  claim if result is some(shown) { shown == @drive.mountain }
+
+  // Until the end, there's always a meter to dig or a marker to read.
+  prove @ending is not none
+    or @accepts(:read_markers)
+    or @accepts(:advance(Plan { length: 1, support: :arches }))
+  if @ending is none { none } else { @drive.mountain }
+}
 
 pub fn replay(saved: Saved) -> History {
+  // A drive ends when it's handed over, caves in or is given up, and at no other time.
+  claim (result.ending == :handed_over)
+    == (result.drive.caved_in is none and is_fit_to_hand_over(result.drive.book))
+  claim (result.ending is not none)
+    == (result.ending == :handed_over or result.drive.caved_in is not none or saved.has_given_up)
+
   var played = Drive(Mountain(saved.mountain))
   var diary = List<Entry>()
   for order in saved.orders {

@@ -1,13 +1,13 @@
 // The time to beat, which is what a drive takes if it follows every piece of advice.
 import ./advice { advise }
 import ./drive { Drive }
-import ./mountain { Mountain }
+import ./mountain { Mountain, MountainNumber }
 
 // A drive takes about a hundred orders, so this many means that the advice is going in circles.
 const most_orders = 1000
 
-pub fn par_hours(take mountain: Mountain) -> Size {
-  var careful = Drive(mountain)
+pub fn par_hours(number: MountainNumber) -> Size {
+  var careful = Drive(Mountain(number))
   follow_advice(edit careful)
   careful.book.hour
 }

@@ -1,4 +1,3 @@
-import ./mountain { MountainNumber }
 import ./support { Plan }
 
 test "the advice gets through any mountain without a cave-in or a late reading" (

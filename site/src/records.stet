@@ -68,7 +68,8 @@ pub fn reinforcement_rows(book: Logbook) -> List<ReinforcementRow> {
   claim result.size == book.reinforcements.size
   claim every index, added in book.reinforcements {
     (row, dug) = (result[index], book.sections[added.section])
-    (row.section, row.from, row.to, row.hour) == (added.section, dug.from, dug.from + dug.length, added.hour)
+    (row.section, row.from, row.to, row.hour)
+        == (added.section, dug.from, dug.from + dug.length, added.hour)
       and row.remedy == added.remedy.label
   }
 

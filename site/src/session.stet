@@ -7,7 +7,7 @@ import ./drive { Order }
 import ./explanation
 import ./ground { RoundLength }
 import ./history { Saved }
-import ./mountain { Mountain, MountainNumber }
+import ./mountain { MountainNumber }
 import ./outlook
 import ./par
 import ./support { Plan, Support }
@@ -16,24 +16,21 @@ const first_plan = Plan { length: 4, support: :shotcrete }
 
 live saved = storage.slot("drive", Saved {}, on.outside_change: forget_choices())
 live replayed = history.replay(@saved.value)
-live current = @replayed.drive
 
 var chosen_plan: Plan? = none
 var chosen_section: Size? = none
 
-pub live number = @current.mountain.number
-pub live book = @current.book
+pub live number = @replayed.number()
+pub live book = @replayed.book()
 pub live ending = @replayed.ending
-pub live par_hours = par.par_hours(Mountain(@number))
+pub live par_hours = par.par_hours(@number)
 pub live diary = @replayed.diary
 pub live holds_ignored = @diary.count(entry => entry.is_against_hold)
-pub live likely = outlook.cross_section(@book, @current.mountain.forecast)
+pub live likely = outlook.cross_section(@book, @replayed.forecast())
 pub live trends = @book.markers.map(creep.trend_of)
 pub live recommended = advise(@book)
 pub live is_on_hold = advice.is_on_hold(@book)
-
-// This is the only way that a view can reach the truth.
-pub live revealed: Mountain? = if @ending is none { none } else { @current.mountain }
+pub live revealed = @replayed.revealed()
 
 // The section whose chart is shown.
 pub live selected = @chosen_section else @troubled else @most_telling
@@ -64,7 +61,7 @@ pub fn choose_length(length: RoundLength) { @chosen_plan = Plan { ..@wanted_plan
 
 pub fn choose_support(support: Support) { @chosen_plan = Plan { ..@wanted_plan, support } }
 
-pub fn can_give(order: Order) -> Bool { @ending is none and @current.accepts(order) }
+pub fn can_give(order: Order) -> Bool { @replayed.accepts(order) }
 
 pub fn select(section: Size) { @chosen_section = section }
 
