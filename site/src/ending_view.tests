@@ -1,21 +1,8 @@
 import test_tabs { css, open_tab }
-import ./advice { advise }
-import ./drive { Order }
-import ./helpers { dig, drive_after, up_to_the_schist }
+import ./helpers { advised_orders, dig, up_to_the_schist }
 import ./page_helpers { open_drive }
 
 with test_tabs
-
-fn advised_orders(until_face: Int) -> List<Order> {
-  var played = drive_after([]), orders = List<Order>()
-  while played.book.face < until_face {
-    order = advise(played.book)?.order else panic("the advice stopped early")
-    played.carry_out(order)
-    orders.push(order)
-  }
-
-  orders
-}
 
 test "the last round is cut short, and the truth waits until it's seen to settle" {
   set_time_limit(120s)

@@ -1,3 +1,4 @@
+import ./advice { advise }
 import ./drive { Drive, Order }
 import ./ground { Ground, Rock, RoundLength }
 import ./marker { Marker, Reading }
@@ -27,4 +28,16 @@ pub fn drive_after(orders: [Order]) -> Drive {
 // Five sound rounds through the first gneiss, which take 39 hours.
 pub fn up_to_the_schist() -> List<Order> {
   List.filled(4, dig(4, :shotcrete)) + [dig(3, :shotcrete)]
+}
+
+// What the advice orders on mountain 1, until the face has got this far.
+pub fn advised_orders(until_face: Int) -> List<Order> {
+  var played = drive_after([]), orders = List<Order>()
+  while played.book.face < until_face {
+    order = advise(played.book)?.order else panic("the advice stopped early")
+    played.carry_out(order)
+    orders.push(order)
+  }
+
+  orders
 }

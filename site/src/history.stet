@@ -25,7 +25,12 @@ pub Entry is Fields
 pub type Ending = handed_over | caved_in(Size) | given_up
 
 // The drive is private, since it has the true rock.
-pub type History { drive: Drive, pub readonly diary: List<Entry>, pub readonly ending: Ending? }
+pub type History {
+  saved: Saved,
+  drive: Drive,
+  pub readonly diary: List<Entry>,
+  pub readonly ending: Ending?,
+}
   claim if @ending is none { @drive.caved_in is none }
 
 pub fn History.number(self) -> MountainNumber { @drive.mountain.number }
@@ -49,7 +54,29 @@ pub fn History.revealed(self) -> Mountain? {
   if @ending is none { none } else { @drive.mountain }
 }
 
+// `newest` is what's saved now. A tab may have missed another's work, and then its order was chosen
+// for a drive that's no longer there, so it's refused.
+pub fn History.add_order(self, edit newest: Saved, order: Order) -> Bool {
+  claim result == (old newest == @saved and @accepts(order))
+  claim newest.orders == if result { old newest.orders + [order] } else { old newest.orders }
+  claim identical(newest, Saved { ..old newest, orders: newest.orders })
+
+  if newest != @saved or not @accepts(order) { return false }
+  newest.orders.push(order)
+  true
+}
+
+// Once a saved drive has shown its true rock, no tab can add an order to it, whatever that tab
+// shows.
+pub fn stays_ended(take newest: Saved, shown: Saved, order: Order) -> Bool {
+  claim result
+
+  replay(newest).revealed() is none or not replay(shown).add_order(edit newest, order)
+}
+
 pub fn replay(saved: Saved) -> History {
+  claim identical(result.saved, saved)
+
   // A drive ends when it's handed over, caves in or is given up, and at no other time.
   claim (result.ending == :handed_over)
     == (result.drive.caved_in is none and is_fit_to_hand_over(result.drive.book))
@@ -65,7 +92,7 @@ pub fn replay(saved: Saved) -> History {
     diary.push(Entry { hour: played.book.hour, text: report(order, played), is_against_hold })
   }
 
-  History { drive: played, diary, ending: ending_of(played, saved.has_given_up) }
+  History { saved, drive: played, diary, ending: ending_of(played, saved.has_given_up) }
 }
 
 fn ending_of(played: Drive, has_given_up: Bool) -> Ending? {

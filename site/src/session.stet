@@ -90,8 +90,8 @@ pub fn follow_advice() {
 }
 
 fn carry_out(order: Order) {
-  if not can_give(order) { return }
-  @saved.change(it => it.orders.push(order))
+  shown = @replayed
+  if not @saved.change(it => shown.add_order(edit it, order)) { return }
 
   // The chart stays on a section that's been reinforced, until the face moves on.
   if order is :reinforce(section, _) { @chosen_section = section }
@@ -103,7 +103,11 @@ pub fn start(mountain: MountainNumber) {
   forget_choices()
 }
 
-pub fn give_up() { @saved.change(it => it.has_given_up = true) }
+// Like an order, this applies only to the drive that she was looking at.
+pub fn give_up() {
+  shown = @saved.value
+  @saved.change(it => if it == shown { it.has_given_up = true })
+}
 
 // When the drive is replaced, the chosen section may be gone, and an open question is out of date.
 fn forget_choices() {

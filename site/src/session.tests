@@ -1,4 +1,7 @@
-import test_tabs { css, open_tab }
+import json
+import test_tabs { BrowserTab, css, open_tab }
+import ./helpers { advised_orders, dig }
+import ./page_helpers { open_drive }
 
 with test_tabs
 
@@ -33,6 +36,50 @@ test "two tabs share a drive, and one's question goes when the other moves on" {
   second.click("Advance anyway")
   expect not first.is_visible("Advance anyway")
   expect first.count(css(".dug")) == 6 and second.count(css(".dug")) == 6
+}
+
+// A tab that's frozen, or in the back/forward cache, doesn't hear what another one saves.
+fn save_unheard(tab: BrowserTab, newer: Saved) {
+  tab.store(:local, "drive", json.encode(newer), is_heard: false)
+}
+
+test "a tab that missed the end of the drive can't give an order once the truth is out" {
+  set_time_limit(120s)
+  orders = advised_orders(120) + [:read_markers]
+  ended = each(Saved { orders, has_given_up: true }, Saved { orders: orders + [:read_markers] })
+  tab = open_drive(orders)
+  save_unheard(tab, ended)
+  tab.click(css(".remedies > :last-child"))
+  expect tab.stored(:local, "drive") == json.encode(ended)
+  expect tab.count(css(".truth")) == 1
+}
+
+test "a tab that missed a hold doesn't dig on its old advice" {
+  set_time_limit(120s)
+  rounds = [Order.probe] + List.filled(5, dig(4, :shotcrete))
+  tab = open_drive(rounds[..1])
+  save_unheard(tab, Saved { orders: rounds })
+  tab.click("Follow the advice")
+  expect tab.count(css(".dug")) == 5 and tab.texts(css(".alarm")) == ["Reading overdue: S1."]
+
+  // It has caught up, so its next order counts.
+  tab.click("Follow the advice")
+  expect tab.texts(css(".news li"))[0] == "Read 5 markers."
+}
+
+test "a tab that missed a new drive leaves it alone" {
+  set_time_limit(120s)
+  tab = open_drive([dig(4, :shotcrete)])
+  save_unheard(tab, Saved { mountain: 2 })
+  if each(true, false) {
+    tab.click("Long bolts for S1")
+  } else {
+    tab.click("New drive")
+    tab.click("stop and see the true rock")
+  }
+
+  expect tab.stored(:local, "drive") == json.encode(Saved { mountain: 2 })
+  expect tab.has_text(css("hgroup"), "Mountain 2") and tab.count(css(".truth")) == 0
 }
 
 test "after a reload, the planned round is like the last one" {
