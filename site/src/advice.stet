@@ -36,6 +36,10 @@ pub data Advice { order: Order, reason: Reason }
 
 // Whether the face should stand still.
 pub fn is_on_hold(book: Logbook) -> Bool {
+  claim result == any marker in book.markers {
+    shows_acceleration(marker.readings) or book.hour - marker.latest().hour > 24
+  }
+
   book.markers.any(marker => marker.is_accelerating() or marker.is_overdue(book.hour))
 }
 

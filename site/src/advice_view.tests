@@ -1,4 +1,6 @@
 import test_tabs { BrowserTab, css, open_tab }
+import ./helpers { dig }
+import ./page_helpers { open_drive }
 
 with test_tabs
 
@@ -37,4 +39,16 @@ test "an advance against a hold has to be confirmed" {
   tab.click("Advance 4 m with class II")
   tab.click("Advance anyway")
   expect tab.count(css(".dug")) == 6 and tab.texts(css(".alarm")) == ["Reading overdue: S1, S2."]
+}
+
+test "an accelerating section holds the face after it's reinforced, and digging on is recorded" {
+  tab = open_drive([:probe, dig(4, :spot_bolts), :read_markers, :read_markers])
+  tab.click("Long bolts for S1")
+  expect headline(tab) == ["Hold the face", "Read the markers"]
+  tab.click("Advance 4 m with class I")
+  expect tab.has_text(css("dialog"), "Accelerating: S1.") and tab.count(css(".dug")) == 1
+  tab.click("Advance anyway")
+  expect tab.count(css(".dug")) == 2 and tab.texts(css(".alarm")) == ["Accelerating: S1."]
+  tab.click("Diary")
+  expect tab.texts(css(".records .danger")) == ["The round was begun against a hold."]
 }
