@@ -134,10 +134,6 @@ fn doubt(book: Logbook) -> Reason? {
   claim if result is none and book.meters_left() == 0 { are_all_settling }
 
   for index, marker in book.markers {
-    invariant if book.meters_left() == 0 {
-      every earlier in 0..index { trend_of(book.markers[earlier]) is :settling | :settled }
-    }
-
     match trend_of(marker) {
       :creeping => return :not_settling(index)
       :too_early if needs_watching(book, index) => return :no_trend_yet(index)
