@@ -79,6 +79,7 @@ spec fn has_finished(order: Order, before: Drive, after: Drive) -> Bool {
 
 // An order that isn't accepted changes nothing, and one that a cave-in interrupts isn't finished.
 pub fn Drive.carry_out(edit self, order: Order) {
+  claim identical(@mountain, old @mountain)
   claim if not old @accepts(order) { identical(self, old self) }
   claim if has_finished(order, old self, self) { @book.hour == old @book.hour + order.hours() }
 
@@ -126,6 +127,11 @@ pub fn Drive.carry_out(edit self, order: Order) {
       (if before.is_accelerating() { after.is_accelerating() })
         and (if before.is_overdue(old @book.hour) { after.is_overdue(@book.hour) })
     }
+  }
+
+  // A new marker has only the zero at which it was set.
+  claim every index in old @book.markers.size..@book.markers.size {
+    @book.markers[index].readings == [Reading { hour: @book.hour, microns: 0 }]
   }
 
   if not @accepts(order) { return }
