@@ -4,8 +4,8 @@ A tunneling console that runs in the browser, with no server. You're the site ge
 Alpine tunnel, with a forecast that misplaces the bands of rock, misses a fault and shows no water.
 It's written in Stet, whose pages are experimental, and has only been tried in Chromium.
 
-    stet run --watch    # serves it at http://127.0.0.1:8080, with Node 22.15 or later
-    stet test           # the page tests need Chromium
+    stet run --watch       # serves it at http://127.0.0.1:8080, with Node 22.15 or later
+    stet test --scripts    # needs Chromium, and Python 3.9 or later to read its screenshots
     stet prove
 
 - **Drill a probe** (P) to see the next 20 m. The cross-section slides the forecast to fit it.
@@ -20,27 +20,68 @@ drive is saved in the browser. The rock mechanics are a toy: the numbers are mad
 
 ## The rules
 
-**Rock that hasn't been probed or dug is always drawn as inferred.** It's proved that a meter of the
-tunnel's line is marked as inferred exactly when no section or probe hole covers it, that every
-other meter has the ground in the logbook, and that the logbook's ground is the true ground.
-Drawing those marks is only tested. Inferred rock is hatched, as is all the rock above and below
-the tunnel's walls and the probe's core.
+The proofs are about values, in calls that return. None says what a view draws, which order a
+button gives, or that the page never panics. Page tests cover those.
+
+**Rock that hasn't been probed or dug is always drawn as inferred.** Inferred rock is hatched, as is
+all the rock above and below the tunnel's walls and the probe's core.
+
+- Proved: a meter of the tunnel's line is marked as inferred exactly when no section or probe hole
+  covers it. Every other meter has the ground in the logbook, which is the true ground. Only a
+  finished probe records a hole, and that's the next 20 m, or as far as the portal.
+- Only tested: drawing those marks, and choosing the mark for the picture of the face. Screenshots
+  are checked for stripes that can be seen on inferred rock, and for none on known rock. They cover
+  the cross-section, the face and the legend in light and dark, and in light only, the section at
+  two narrow widths and the ending. These tests need `--scripts`.
 
 **Advancing is never recommended while any section's movement is accelerating or its reading is
-overdue.** That's proved of the advice, for any readings, and so is that a tunnel isn't handed over
-in that state. It's also proved that a recommended round has all been probed, that its class
-carries the load of the ground that the probe found, and that an unfinished tunnel always has
-advice that the crew can carry out. Taking the readings and showing the advice are only tested.
+overdue.**
+
+- Proved: that rule, for any readings, and that the face is on hold in exactly that state. A
+  recommended round has all been probed, and its class carries the load of the ground that the probe
+  found. Until the tunnel is fit to hand over, there's always advice that the crew can carry out.
+- Only tested: working out a load, showing the advice, and confirming and recording an advance
+  against a hold.
+
+**Only a reading clears an alarm.**
+
+- Proved: a marker starts at zero. A finished reading adds every wall's true closure at that hour to
+  its own marker. No other order changes a marker, or ends its acceleration or its being overdue.
+- Only tested: how the walls move between readings.
 
 **Each dug meter has exactly one recorded initial support class, with later reinforcement listed
-separately.** It's proved that every logbook has exactly one section for each dug meter and none
-for any other, that nothing later changes a section's record, that a reinforcement goes in its own
-list, and that the rows for the initial support table match the sections. That the class is the
-one you chose, and what the tables draw, are only tested.
+separately.**
 
-Also only tested: the creep model and its fit, the guess at the rock ahead, the mountains, times
-and par, saving, and that following the advice gets through without a cave-in, even after one rash
-round.
+- Proved: every logbook has exactly one section for each dug meter and none for any other. Any round
+  that fits is recorded with the length and class that were ordered, unless there's a cave-in. A
+  remedy goes in its own list as it was ordered, and no other order touches that list. Nothing later
+  changes or drops a section or a reinforcement. The rows for the two tables have each one once,
+  with its own section and meters, and its class or its remedy.
+- Only tested: what the tables draw from those rows, up to 120 of them.
+
+**A tunnel is handed over when it's through and every section is settling.**
+
+- Proved: it's handed over exactly when it's through, nothing has caved in, no reading is overdue,
+  and every section is "Settling" or "Settled". A section has one of those trends exactly when it has
+  at least three readings, isn't accelerating, and has a fitted curve that levels off below 150 mm.
+  The rows for the markers' table have each section's own trend and deadline.
+- Only tested: fitting the curve and finding where it levels off, telling "Settling" from "Settled",
+  and that the walls really do hold after a handover.
+
+**The true rock appears only when no more orders can be given.**
+
+- Proved: a drive gives out its mountain exactly when it accepts no order, and it ends only at a
+  handover, at a cave-in or when you stop. Once a saved drive has given out its mountain, adding an
+  order to it is refused, even from a tab that still shows it under way.
+- Checked by the compiler: the mountain is private to the drive's history, and package.stet stops a
+  view from generating one or replaying a drive.
+- Only tested: that the page saves its orders only through that check.
+
+Also only tested: the guess at the rock ahead, the mountains, times and par, saving and replaying
+the orders, and that following the advice gets through without a cave-in, even after one rash round.
+
+Checked at run time: a save that can't be read, or whose mountain number or round length is out of
+range, gives a fresh drive. A saved order that couldn't be carried out is skipped.
 
 ## Where the brief was open
 
@@ -54,6 +95,10 @@ round.
   time doesn't count.
 - **The final reveal is the one exception to the first rule.** It's labeled as the true rock, it's
   only there when no more orders can be given, and "What you knew" still shows the hatched section.
+- **A reinforcement is listed from the hour that it's begun,** even if a cave-in interrupts it. An
+  interrupted round, probe or reading isn't recorded.
+- **Tabs share one drive.** A tab that has missed another's save, as a frozen one can, drops its
+  next order or its request to stop, and shows the drive as it now is.
 
 ## The code, in site/src
 
