@@ -11,7 +11,7 @@ port Screenshots {
 }
 
 with test_tabs
-with Screenshots = process("../../test/host/screenshots.py")
+with Screenshots = process("../test-support/screenshots.py")
 
 type Look = hatched | unclear(contrast: Int) | plain
 
