@@ -1,5 +1,5 @@
 import ./drive { Order }
-import ./helpers { dig, drive_after, meters_of, up_to_the_schist }
+import ./helpers { advised_orders, dig, drive_after, meters_of, up_to_the_schist }
 
 fn plan_for(core: [Ground]) -> Plan? {
   var book = Logbook()
@@ -33,4 +33,11 @@ test "a squeezed section raises the class for the rest of its band, but a precau
   expect plan_after_girders_in_schist([bolt])?.support == :girders
   expect plan_after_girders_in_schist(List.filled(5, Order.read_markers) + [bolt])?.support
     == :arches
+}
+
+test "a squeezed round that ends in granite doesn't raise the class for the granite" {
+  across = advised_orders(37) + [dig(3, :girders), :probe] + List.filled(5, Order.read_markers)
+  book = drive_after(across + [:reinforce(11, :long_bolts)]).book
+  expect book.face == 40 and book.markers[11].is_accelerating()
+  expect best_plan(book) == Plan { length: 6, support: :shotcrete }
 }
