@@ -1,3 +1,4 @@
+import ./detours { Detour }
 import ./drive { Order }
 import ./helpers { advised_orders, dig, drive_after, meters_of, up_to_the_schist }
 
@@ -40,4 +41,11 @@ test "a squeezed round that ends in granite doesn't raise the class for the gran
   book = drive_after(across + [:reinforce(11, :long_bolts)]).book
   expect book.face == 40 and book.markers[11].is_accelerating()
   expect best_plan(book) == Plan { length: 6, support: :shotcrete }
+}
+
+test "a band is said to squeeze only if it does" (detour: Detour) {
+  set_time_limit(120s)
+  for stage in detour.stages() {
+    expect squeezed_section(stage.book) is none or stage.mountain.squeezing.has(stage.book.face)
+  }
 }
