@@ -1,6 +1,6 @@
 // The site's record: everything that the geologist has done and seen, and nothing that's still
 // hidden in the mountain. The advice and her drawing are worked out from this.
-import ./ground { Ground, RoundLength, tunnel_length }
+import ./ground { Band, Ground, RoundLength, bands_of, tunnel_length }
 import ./marker { Marker, Reading }
 import ./support { Remedy, Support }
 
@@ -109,6 +109,13 @@ pub fn Logbook.probed_ahead(self) -> [Ground] { @seen[@face..] }
 
 pub fn Logbook.worst_ground(self, section: Section) -> Ground {
   ground.worst(@seen[section.from..section.to()], section.length)
+}
+
+// A round may cross a contact. Its walls then move with the band that has its worst ground.
+pub fn Logbook.worst_band(self, section: Section) -> Band {
+  worst = @worst_ground(section)
+  bands_of(@seen).first_where(band => band.to > section.from and band.ground == worst)
+    else panic("a section's ground has been seen")
 }
 
 pub fn Logbook.reinforcements_of(self, section: Size) -> List<Reinforcement> {

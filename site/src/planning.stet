@@ -51,9 +51,8 @@ fn least_strength(book: Logbook) -> Int {
 // A section in the same band as the face that had to be reinforced, though its class should have
 // been enough. It shows that this band presses harder than it looks.
 pub fn squeezed_section(book: Logbook) -> Size? {
-  band = try bands_of(book.seen).first_where(band => band.has(book.face))
   book.reinforcements.map(added => added.section).last_where(index => {
-    book.sections[index].to() > band.from
+    book.worst_band(book.sections[index]).has(book.face)
       and not is_too_light(book, index)
       and book.markers[index].has_accelerated()
   })
