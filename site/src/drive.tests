@@ -1,4 +1,4 @@
-import ./helpers { dig, drive_after, meters_of, up_to_the_schist }
+import ./helpers { advised_orders, dig, drive_after, meters_of, up_to_the_schist }
 import ./marker { Reading }
 import ./mountain { MountainNumber }
 
@@ -77,4 +77,24 @@ test "a remedy that a cave-in interrupts stays listed, after the earlier ones" {
     Reinforcement { section: 0, remedy: :long_bolts, hour: 46 },
     Reinforcement { section: 1, remedy: :new_lining, hour: 94 },
   ]
+}
+
+// The sections whose walls are really gathering speed, whatever their markers show.
+fn speeding_up(played: Drive) -> List<Size> {
+  played.book.section_indexes().filter(section => {
+    var wall = copy played.walls[section]
+    start = wall.microns
+    wall.pass_hour(played.book.strength(section))
+    middle = wall.microns
+    wall.pass_hour(played.book.strength(section))
+    wall.microns - middle > middle - start
+  })
+}
+
+test "no wall is speeding up when the advice advances through the squeezing schist" {
+  var played = drive_after([])
+  for order in advised_orders(40) {
+    if order is :advance(_) { expect speeding_up(played) == [] }
+    played.carry_out(order)
+  }
 }
