@@ -1,3 +1,5 @@
+import ./advice { advise }
+import ./detours { Detour }
 import ./helpers { advised_orders, dig, drive_after, meters_of, up_to_the_schist }
 import ./marker { Reading }
 import ./mountain { MountainNumber }
@@ -96,5 +98,14 @@ test "no wall is speeding up when the advice advances through the squeezing schi
   for order in advised_orders(40) {
     if order is :advance(_) { expect speeding_up(played) == [] }
     played.carry_out(order)
+  }
+}
+
+test "whatever she has done, no wall is speeding up when the advice is to advance or finish" (
+  detour: Detour,
+) {
+  set_time_limit(120s)
+  for stage in detour.stages() {
+    if advise(stage.book)?.order is none | some(:advance(_)) { expect speeding_up(stage) == [] }
   }
 }
