@@ -5,6 +5,7 @@ import ./ground
 import ./logbook { Logbook }
 import ./marker { shows_acceleration }
 import ./planning
+import ./squeeze
 import ./support { Remedy }
 
 // A new marker in weak rock is read this often, until its trend is known.
@@ -17,17 +18,19 @@ pub type Reason =
   | overdue(Size)
   | not_settling(Size)
   | no_trend_yet(Size)
+  | may_be_squeezing(Size)
   | falling_due(Size)
   | unprobed
   | all_clear
 
-// The section that has gone wrong, if the advice is about one.
+// The section that has gone wrong, or may have, if the advice is about one.
 pub fn Reason.troubled_section(self) -> Size? {
   match self {
     :accelerating(section)
       | :awaiting_effect(section)
       | :overdue(section)
-      | :not_settling(section) => section
+      | :not_settling(section)
+      | :may_be_squeezing(section) => section
     else => none
   }
 }
@@ -74,6 +77,7 @@ pub fn advise(book: Logbook) -> Advice? {
   if answer_hold(book) is some(advice) { return advice }
   if doubt(book) is some(reason) { return read_because(reason) }
   if book.meters_left() == 0 { return none }
+  if squeeze.suspect(book) is some(section) { return read_because(:may_be_squeezing(section)) }
   next = move_on(book)
   next_reading = book.hour + next.order.hours() + Order.read_markers.hours()
   falling_due = book.markers.find_where(marker => marker.is_overdue(next_reading))
@@ -119,8 +123,7 @@ fn next_remedy(book: Logbook, index: Size) -> Remedy? {
     }
   }
 
-  section = book.sections[index]
-  shortfall = book.worst_ground(section).load(section.length) - book.strength(index)
+  shortfall = book.shortfall(index)
   Remedy.all.first_where(
     remedy => remedy.strength >= shortfall and not book.has_remedy(index, remedy)
   )

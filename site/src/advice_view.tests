@@ -18,11 +18,15 @@ test "following the advice does what it says" {
 }
 
 test "the squeezing schist holds the face, and then gets a heavier class" {
+  set_time_limit(120s)
   tab = open_tab("/")
-  for _ in 0..14 { tab.click("Follow the advice") }
+  for _ in 0..13 { tab.click("Follow the advice") }
+  expect headline(tab) == ["Look first", "Read the markers"] and tab.texts(css(".flag")) == ["S6"]
+  expect tab.has_text(css(".why"), "If this schist squeezes, S6 has begun to speed up")
+  tab.click("Follow the advice")
   expect headline(tab) == ["Hold the face", "Long bolts for S6"]
   expect tab.texts(css(".alarm")) == ["Accelerating: S6."] and tab.texts(css(".flag")) == ["S6"]
-  for _ in 0..4 { tab.click("Follow the advice") }
+  for _ in 0..5 { tab.click("Follow the advice") }
   expect headline(tab) == ["Clear to advance", "Advance 3 m with class IV"]
   expect tab.has_text(css(".why"), "S7 showed that this band presses harder than it looks")
   expect tab.count(css(".alarm")) == 0

@@ -14,8 +14,8 @@ test "the last round is cut short, and the truth waits until it's seen to settle
   tab.click("Read the markers")
 
   // The advice would have had one more reading, before the last round.
-  expect tab.texts(css(".verdict p")) == ["It took 448 h, which is 2 h under par."]
-  expect tab.texts(css(".debrief dd")) == ["35", "7", "3", "0"]
+  expect tab.texts(css(".verdict p")) == ["It took 449 h, which is 2 h under par."]
+  expect tab.texts(css(".debrief dd")) == ["35", "7", "2", "0"]
   expect tab.texts(css(".truth text"))
     == ["Gneiss", "Squeezing schist", "Granite", "Schist", "Fault", "Granite", "Fault", "Gneiss"]
   expect tab.count(css(".truth .water")) == 4

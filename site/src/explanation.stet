@@ -14,6 +14,7 @@ pub fn explain(advice: Advice, book: Logbook) -> Text {
       "Nobody knows what {section_name(section)} has done since its last reading."
     :not_settling(section) => "The curve for {section_name(section)} doesn't level off safely yet. Another reading will sharpen it."
     :no_trend_yet(section) => "{concern(section, book)} It takes three readings to show a trend."
+    :may_be_squeezing(section) => "If this schist squeezes, {section_name(section)} has begun to speed up by now. It takes three late readings to tell."
     :falling_due(section) =>
       "Otherwise the reading of {section_name(section)} would be late by the end of the next job."
     :unprobed => "A full round would go into rock that's only inferred. A probe shows the next {probe_length(book)} m, and any water in it."

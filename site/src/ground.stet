@@ -6,6 +6,7 @@ pub const longest_round = 6
 
 pub const water_load = 6
 pub const load_per_extra_meter = 3
+pub const full_squeeze = 8
 
 // How many meters are dug in one advance.
 pub type RoundLength = Int where 1 <= it <= longest_round
@@ -30,6 +31,12 @@ pub fn Ground.load(self, length: RoundLength) -> Int {
   loosening = max(length - @rock.span, 0) * load_per_extra_meter
   @rock.load + loosening + if @is_wet { water_load } else { 0 }
 }
+
+// Some dry schist presses harder than it looks, and no probe can tell which.
+pub fn Ground.may_squeeze(self) -> Bool { @rock == :schist and not @is_wet }
+
+// What squeezing ground has added to its load, this many hours after it was dug.
+pub fn squeeze_after(hours: Int) -> Int { min(hours / 2, full_squeeze) }
 
 // A round has to be supported for its worst meter.
 pub fn worst(round: [Ground], length: RoundLength) -> Ground {

@@ -3,7 +3,7 @@ import widgets/dialog
 import widgets/shortcuts
 import ./creep { collapse_millimeters }
 import ./drive { probe_reach }
-import ./ground { Rock, load_per_extra_meter, tunnel_length, water_load }
+import ./ground { Rock, full_squeeze, load_per_extra_meter, tunnel_length, water_load }
 import ./keys
 import ./marker { reading_interval }
 import ./support { Support }
@@ -29,7 +29,7 @@ pub view FieldGuide(on.close) {
       <Numbers/>
       <p>
         <strong>"Watch behind. "</strong>
-        "Walls that are held slow down. Some ground squeezes harder than it looks, and only the markers will tell you. Reinforce a section that speeds up, since it caves in at {collapse_millimeters.to_fixed(0)} mm. The face is on hold while one is accelerating, or hasn't been read for over {reading_interval} hours."
+        "Walls that are held slow down. Some dry schist squeezes, which slowly adds {full_squeeze} to its load, and only the markers will tell you. Reinforce a section that speeds up, since it caves in at {collapse_millimeters.to_fixed(0)} mm. The face is on hold while one is accelerating, or hasn't been read for over {reading_interval} hours."
       </p>
       <shortcuts.Sheet commands={keys.commands}/>
       <p class="muted">"The numbers are made up for play. Don't dig a real tunnel with them."</p>

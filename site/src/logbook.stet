@@ -131,5 +131,11 @@ pub fn Logbook.strength(self, section: Size) -> Int {
     + @reinforcements_of(section).sum(added => added.remedy.strength)
 }
 
+// How much more strength a section's ground calls for. It's negative if there's some to spare.
+pub fn Logbook.shortfall(self, section: Size) -> Int {
+  dug = @sections[section]
+  @worst_ground(dug).load(dug.length) - @strength(section)
+}
+
 // People count sections from 1.
 pub fn section_name(section: Size) -> Text { "S{section + 1}" }

@@ -1,9 +1,6 @@
 // How a section's walls really move, hour by hour. The geologist only sees this through readings.
 // It's a toy model, in whole numbers so that a saved drive replays the same way in every browser.
-import ./ground { Rock }
-
-// Squeezing ground adds a point of load every two hours, up to this many.
-const full_squeeze = 8
+import ./ground { Rock, full_squeeze, squeeze_after }
 
 // Speeds are in microns an hour.
 table first_speed(rock: Rock) -> Size {
@@ -31,7 +28,7 @@ pub fn Wall.pass_hour(edit self, strength: Int) {
 
   @age += 1
   @microns += @speed
-  squeeze = if @is_squeezing { min(@age / 2, full_squeeze) } else { 0 }
+  squeeze = if @is_squeezing { squeeze_after(@age) } else { 0 }
   @speed = @speed * thousandths_kept(strength - @load - squeeze) / 1000
 }
 
