@@ -1,3 +1,4 @@
+import ./drive { Drive }
 import ./helpers { dig, drive_after, meters_of, up_to_the_schist }
 
 fn advice_after(orders: [Order]) -> Advice {
@@ -69,4 +70,24 @@ test "any one section that isn't seen to be settling keeps the tunnel from being
   expect advise(through_with(odd, [100, 200])) == read_because(:not_settling(odd))
   expect advise(through_with(odd, [80_000, 120_000])) == read_because(:not_settling(odd))
   expect advise(through_with(odd, [100, 201]))?.reason == :accelerating(odd)
+}
+
+// Whether the tunnel still stands after the next twenty pieces of advice.
+fn survives_advice(take played: Drive) -> Bool {
+  for _ in 0..20 { played.carry_out(advise(played.book)?.order else break) }
+  played.caved_in is none
+}
+
+// Spot bolts in gneiss, which have only been watched for this many hours.
+fn neglected(hours: Int) -> List<Order> {
+  [dig(4, :spot_bolts)] + List.filled(hours / 2, Order.read_markers)
+}
+
+test "a wall that's moving too fast for bolts to stop it gets a stronger remedy" {
+  expect survives_advice(drive_after(neglected(64)))
+}
+
+test "a wall that's slowing too late to be safe gets another remedy" {
+  bolted = neglected(64) + [:reinforce(0, :long_bolts), :read_markers, :read_markers]
+  expect survives_advice(drive_after(bolted))
 }
