@@ -1,5 +1,8 @@
+import ./detours { advise_up_to }
 import ./drive { Drive }
 import ./helpers { dig, drive_after, meters_of, up_to_the_schist }
+import ./mountain { Mountain, MountainNumber }
+import ./support { Plan }
 
 fn advice_after(orders: [Order]) -> Advice {
   advise(drive_after(orders).book) else panic("the tunnel is finished")
@@ -90,4 +93,33 @@ test "a wall that's moving too fast for bolts to stop it gets a stronger remedy"
 test "a wall that's slowing too late to be safe gets another remedy" {
   bolted = neglected(64) + [:reinforce(0, :long_bolts), :read_markers, :read_markers]
   expect survives_advice(drive_after(bolted))
+}
+
+fn drive_then(take played: Drive, orders: [Order]) -> Drive {
+  for order in orders { played.carry_out(order) }
+  played
+}
+
+test "however long one section is left, the advice saves it if a new lining would" (
+  number: MountainNumber,
+  meter: u8,
+  round: Plan,
+  her_remedy: Remedy?,
+) {
+  set_time_limit(120s)
+  var played = Drive(Mountain(number))
+  advise_up_to(edit played, meter % 60)
+  section = played.book.sections.size
+  twice = List.filled(2, Order.read_markers)
+  rescue = [Order.reinforce(section, :new_lining)] + List.filled(30, Order.read_markers)
+  played.carry_out(:advance(round))
+  for _ in 0..25 {
+    played = drive_then(played, twice)
+    left = drive_then(
+      played,
+      her_remedy.map(remedy => [Order.reinforce(section, remedy)] + twice) else [],
+    )
+    if trend_of(left.book.markers[section]) == :settled { break }
+    if drive_then(left, rescue).caved_in is none { expect survives_advice(left) }
+  }
 }
