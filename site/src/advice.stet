@@ -5,8 +5,8 @@ import ./ground
 import ./logbook { Logbook }
 import ./marker { shows_acceleration }
 import ./planning
+import ./reinforcing { next_remedy }
 import ./squeeze
-import ./support { Remedy }
 
 // A new marker in weak rock is read this often, until its trend is known.
 const watching_hours = 8
@@ -16,6 +16,7 @@ pub type Reason =
   | accelerating(Size)
   | awaiting_effect(Size)
   | overdue(Size)
+  | slowing_too_late(Size)
   | not_settling(Size)
   | no_trend_yet(Size)
   | may_be_squeezing(Size)
@@ -29,6 +30,7 @@ pub fn Reason.troubled_section(self) -> Size? {
     :accelerating(section)
       | :awaiting_effect(section)
       | :overdue(section)
+      | :slowing_too_late(section)
       | :not_settling(section)
       | :may_be_squeezing(section) => section
     else => none
@@ -75,6 +77,7 @@ pub fn advise(book: Logbook) -> Advice? {
   claim if result is some(given) { given.order.is_possible(book) }
 
   if answer_hold(book) is some(advice) { return advice }
+  if avert_cave_in(book) is some(advice) { return advice }
   if doubt(book) is some(reason) { return read_because(reason) }
   if book.meters_left() == 0 { return none }
   if squeeze.suspect(book) is some(section) { return read_because(:may_be_squeezing(section)) }
@@ -112,21 +115,16 @@ fn answer_hold(book: Logbook) -> Advice? {
   read_because(:overdue(try book.markers.find_where(marker => marker.is_overdue(book.hour))))
 }
 
-// The lightest unused remedy that makes up what a section is known to lack. It's none while the
-// last one hasn't had the three readings that it takes to judge it.
-fn next_remedy(book: Logbook, index: Size) -> Remedy? {
-  claim if result is some(remedy) { not book.has_remedy(index, remedy) }
-
-  if book.reinforcements_of(index).last() is some(latest) {
-    if book.markers[index].readings.count(reading => reading.hour >= latest.hour) < 3 {
-      return none
+// A wall that has begun to slow down may still be going too fast to stop in time.
+fn avert_cave_in(book: Logbook) -> Advice? {
+  for index, marker in book.markers {
+    final = creep.fit(marker.readings)?.final_millimeters() else continue
+    if final >= creep.collapse_millimeters and next_remedy(book, index) is some(remedy) {
+      return Advice { order: :reinforce(index, remedy), reason: :slowing_too_late(index) }
     }
   }
 
-  shortfall = book.shortfall(index)
-  Remedy.all.first_where(
-    remedy => remedy.strength >= shortfall and not book.has_remedy(index, remedy)
-  )
+  none
 }
 
 // Something short of a hold that another reading would clear up.

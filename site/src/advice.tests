@@ -2,7 +2,7 @@ import ./detours { advise_up_to }
 import ./drive { Drive }
 import ./helpers { dig, drive_after, meters_of, up_to_the_schist }
 import ./mountain { Mountain, MountainNumber }
-import ./support { Plan }
+import ./support { Plan, Remedy }
 
 fn advice_after(orders: [Order]) -> Advice {
   advise(drive_after(orders).book) else panic("the tunnel is finished")
@@ -71,7 +71,8 @@ test "any one section that isn't seen to be settling keeps the tunnel from being
   expect advise(through_with(odd, [8000, 12_000])) is none
   expect advise(through_with(odd, [8000])) == read_because(:no_trend_yet(odd))
   expect advise(through_with(odd, [100, 200])) == read_because(:not_settling(odd))
-  expect advise(through_with(odd, [80_000, 120_000])) == read_because(:not_settling(odd))
+  expect advise(through_with(odd, [80_000, 120_000]))
+    == Advice { order: :reinforce(odd, :new_lining), reason: :slowing_too_late(odd) }
   expect advise(through_with(odd, [100, 201]))?.reason == :accelerating(odd)
 }
 

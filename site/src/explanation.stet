@@ -12,6 +12,8 @@ pub fn explain(advice: Advice, book: Logbook) -> Text {
       "{section_name(section)} has been reinforced, but no reading has shown it slowing yet."
     :overdue(section) =>
       "Nobody knows what {section_name(section)} has done since its last reading."
+    :slowing_too_late(section) =>
+      "{section_name(section)} is slowing down, but its curve says that it would cave in first."
     :not_settling(section) => "The curve for {section_name(section)} doesn't level off safely yet. Another reading will sharpen it."
     :no_trend_yet(section) => "{concern(section, book)} It takes three readings to show a trend."
     :may_be_squeezing(section) => "If this schist squeezes, {section_name(section)} has begun to speed up by now. It takes three late readings to tell."

@@ -1,6 +1,7 @@
 // How a section's walls really move, hour by hour. The geologist only sees this through readings.
 // It's a toy model, in whole numbers so that a saved drive replays the same way in every browser.
 import ./ground { Rock, full_squeeze, squeeze_after }
+import ./support { thousandths_kept }
 
 // Speeds are in microns an hour.
 table first_speed(rock: Rock) -> Size {
@@ -30,14 +31,4 @@ pub fn Wall.pass_hour(edit self, strength: Int) {
   @microns += @speed
   squeeze = if @is_squeezing { squeeze_after(@age) } else { 0 }
   @speed = @speed * thousandths_kept(strength - @load - squeeze) / 1000
-}
-
-// How much of its speed a wall keeps from one hour to the next. With strength to spare it slows
-// down, and with too little it speeds up.
-fn thousandths_kept(spare_strength: Int) -> Size {
-  if spare_strength >= 0 {
-    960 - 4 * min(spare_strength, 20)
-  } else {
-    1030 + min(-spare_strength, 12)
-  }
 }

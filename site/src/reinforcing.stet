@@ -1,0 +1,35 @@
+// Chooses the remedy for a section that's in trouble.
+import ./creep { collapse_millimeters }
+import ./ground { full_squeeze }
+import ./logbook { Logbook }
+import ./support { Remedy, thousandths_kept }
+
+// A remedy has to stop a wall this far short of a cave-in, since the fit is only an estimate.
+const margin_millimeters = 10.0
+
+// The lightest unused remedy that would stop a section in time, or else the strongest. It's none
+// while the last one hasn't had the three readings that it takes to judge it.
+pub fn next_remedy(book: Logbook, index: Size) -> Remedy? {
+  claim if result is some(remedy) { not book.has_remedy(index, remedy) }
+
+  if book.reinforcements_of(index).last() is some(latest) {
+    if book.markers[index].readings.count(reading => reading.hour >= latest.hour) < 3 {
+      return none
+    }
+  }
+
+  unused = Remedy.all.filter(remedy => not book.has_remedy(index, remedy))
+  unused.first_where(remedy => stops_in_time(book, index, remedy)) else unused.last()
+}
+
+// A wall coasts on after it's been reinforced, and farther the less strength there is to spare.
+fn stops_in_time(book: Logbook, index: Size, remedy: Remedy) -> Bool {
+  squeeze = if book.worst_ground(book.sections[index]).may_squeeze() { full_squeeze } else { 0 }
+  spare = remedy.strength - book.shortfall(index) - squeeze
+  if spare < 0 { return false }
+  curve = creep.fit(book.markers[index].readings) else panic("trouble takes three readings to show")
+  closed = curve.millimeters_at(F64(book.hour))
+  speed = curve.millimeters_at(F64(book.hour + 1)) - closed
+  coasting = speed * 1000.0 / F64(1000 - thousandths_kept(spare))
+  closed + coasting < collapse_millimeters - margin_millimeters
+}
