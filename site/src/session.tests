@@ -1,5 +1,5 @@
 import json
-import test_tabs { BrowserTab, css, open_tab }
+import test_tabs { BrowserTab, css, open_tab, wait }
 import ./helpers { advised_orders, dig }
 import ./page_helpers { open_drive }
 
@@ -80,6 +80,18 @@ test "a tab that missed a new drive leaves it alone" {
 
   expect tab.stored(:local, "drive") == json.encode(Saved { mountain: 2 })
   expect tab.has_text(css("hgroup"), "Mountain 2") and tab.count(css(".truth")) == 0
+}
+
+test "a tab that still shows an old ending doesn't wipe the drive that has been dug since" {
+  set_time_limit(120s)
+  tab = open_drive([dig(4, :shotcrete)])
+  tab.click("New drive")
+  tab.click("stop and see the true rock")
+  newer = Saved { mountain: 2, orders: [:probe, dig(6, :spot_bolts)] }
+  save_unheard(tab, newer)
+  wait(1m)
+  tab.click("On to mountain 2")
+  expect tab.stored(:local, "drive") == json.encode(newer)
 }
 
 test "after a reload, the planned round is like the last one" {
