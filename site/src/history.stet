@@ -18,6 +18,9 @@ pub data Saved {
 
 pub Saved is Json
 
+// All the ways in which she can change what's saved.
+pub type Change = give(Order) | give_up | start(MountainNumber)
+
 // A line in the shift diary, written when a job ends.
 pub data Entry { hour: Size, text: Text, is_against_hold: Bool = false }
 pub Entry is Fields
@@ -54,15 +57,33 @@ pub fn History.revealed(self) -> Mountain? {
   if @ending is none { none } else { @drive.mountain }
 }
 
-// `newest` is what's saved now. A tab may have missed another's work, and then its order was chosen
-// for a drive that's no longer there, so it's refused.
-pub fn History.add_order(self, edit newest: Saved, order: Order) -> Bool {
-  claim result == (old newest == @saved and @accepts(order))
-  claim newest.orders == if result { old newest.orders + [order] } else { old newest.orders }
-  claim identical(newest, Saved { ..old newest, orders: newest.orders })
+// `newest` is what's saved now. A tab may have missed another's work, and then its change was
+// chosen for a drive that's no longer there, so it's refused.
+pub fn History.apply(self, edit newest: Saved, change: Change) -> Bool {
+  // Nothing that she hasn't seen is ever changed or thrown away.
+  claim if old newest != @saved or not result { identical(newest, old newest) }
+  claim result == (old newest == @saved and (if change is :give(order) { @accepts(order) }))
+  claim if result {
+    match change {
+      :give(order) => newest.orders == old newest.orders + [order]
+        and identical(newest, Saved { ..old newest, orders: newest.orders })
+      :give_up => identical(newest, Saved { ..old newest, has_given_up: true })
+      :start(mountain) => newest == Saved { mountain }
+    }
+  }
 
-  if newest != @saved or not @accepts(order) { return false }
-  newest.orders.push(order)
+  match change {
+    :give(order) => {
+      if newest != @saved or not @accepts(order) { return false }
+      newest.orders.push(order)
+    }
+    :give_up => {
+      if newest != @saved { return false }
+      newest.has_given_up = true
+    }
+    :start(mountain) => newest = Saved { mountain }
+  }
+
   true
 }
 
@@ -71,7 +92,7 @@ pub fn History.add_order(self, edit newest: Saved, order: Order) -> Bool {
 pub fn stays_ended(take newest: Saved, shown: Saved, order: Order) -> Bool {
   claim result
 
-  replay(newest).revealed() is none or not replay(shown).add_order(edit newest, order)
+  replay(newest).revealed() is none or not replay(shown).apply(edit newest, :give(order))
 }
 
 pub fn replay(saved: Saved) -> History {

@@ -6,7 +6,7 @@ import ./creep
 import ./drive { Order }
 import ./explanation
 import ./ground { RoundLength }
-import ./history { Saved }
+import ./history { Change, Saved }
 import ./mountain { MountainNumber }
 import ./outlook
 import ./par
@@ -90,8 +90,7 @@ pub fn follow_advice() {
 }
 
 fn carry_out(order: Order) {
-  shown = @replayed
-  if not @saved.change(it => shown.add_order(edit it, order)) { return }
+  if not save(:give(order)) { return }
 
   // The chart stays on a section that's been reinforced, until the face moves on.
   if order is :reinforce(section, _) { @chosen_section = section }
@@ -99,14 +98,15 @@ fn carry_out(order: Order) {
 }
 
 pub fn start(mountain: MountainNumber) {
-  @saved.set(Saved { mountain })
-  forget_choices()
+  if save(:start(mountain)) { forget_choices() }
 }
 
-// Like an order, this applies only to the drive that she was looking at.
-pub fn give_up() {
-  shown = @saved.value
-  @saved.change(it => if it == shown { it.has_given_up = true })
+pub fn give_up() { _ = save(:give_up) }
+
+// Every write goes through here, so that it applies only to the drive that she was looking at.
+fn save(change: Change) -> Bool {
+  shown = @replayed
+  @saved.change(it => shown.apply(edit it, change))
 }
 
 // When the drive is replaced, the chosen section may be gone, and an open question is out of date.
