@@ -72,15 +72,13 @@ pub fn History.apply(self, edit newest: Saved, change: Change) -> Bool {
     }
   }
 
+  if newest != @saved { return false }
   match change {
     :give(order) => {
-      if newest != @saved or not @accepts(order) { return false }
+      if not @accepts(order) { return false }
       newest.orders.push(order)
     }
-    :give_up => {
-      if newest != @saved { return false }
-      newest.has_given_up = true
-    }
+    :give_up => newest.has_given_up = true
     :start(mountain) => newest = Saved { mountain }
   }
 
