@@ -2,6 +2,7 @@
 import icons { Icon }
 import widgets/dialog
 import widgets/shortcuts
+import widgets/toasts
 import ./advice_view { AdvicePanel }
 import ./creep_view { CreepPanel }
 import ./ending_view { Debrief }
@@ -30,6 +31,9 @@ view Page() {
   >
     <Patterns/>
     <Masthead/>
+    if session.is_save_unreadable {
+      <p class="alert warning">"The saved drive couldn't be read, so this is a new one."</p>
+    }
     // The key makes each reveal start with the whole of the true rock in view.
     <CrossSection key={session.ending is none}/>
     <div class="desk">
@@ -43,6 +47,7 @@ view Page() {
     </div>
     <Records/>
     <dialog.ConfirmDialog/>
+    <toasts.ToastList/>
   </main>
 }
 

@@ -1,6 +1,7 @@
 // The drive that's under way, and the round that's being planned.
 import storage
 import widgets/dialog
+import widgets/toasts
 import ./advice { advise }
 import ./creep
 import ./drive { Order }
@@ -20,6 +21,7 @@ live replayed = history.replay(@saved.value)
 var chosen_plan: Plan? = none
 var chosen_section: Size? = none
 
+pub live is_save_unreadable = @saved.is_unreadable
 pub live number = @replayed.number()
 pub live book = @replayed.book()
 pub live ending = @replayed.ending
@@ -105,8 +107,13 @@ pub fn give_up() { _ = save(:give_up) }
 
 // Every write goes through here, so that it applies only to the drive that she was looking at.
 fn save(change: Change) -> Bool {
-  shown = @replayed
-  @saved.change(it => shown.apply(edit it, change))
+  (shown, before) = (@replayed, @saved.value)
+  if @saved.change(it => shown.apply(edit it, change)) { return true }
+  if @saved.value != before {
+    toasts.show("That wasn't done, since another tab has changed the drive.", kind: :warning)
+  }
+
+  false
 }
 
 // When the drive is replaced, the chosen section may be gone, and an open question is out of date.

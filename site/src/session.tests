@@ -21,8 +21,9 @@ test "a damaged save gives a fresh drive" {
   tab = open_tab("/")
   tab.store(:local, "drive", each("nonsense", `{"mountain":0}`))
   tab.reload()
+  expect tab.texts(css(".alert")) == ["The saved drive couldn't be read, so this is a new one."]
   tab.click("Advance 4 m with class II")
-  expect tab.count(css(".dug")) == 1
+  expect tab.count(css(".dug")) == 1 and tab.count(css(".alert")) == 0
 }
 
 test "two tabs share a drive, and one's question goes when the other moves on" {
@@ -57,9 +58,15 @@ test "a tab that missed the end of the drive can't give an order once the truth 
 test "a tab that missed a hold doesn't dig on its old advice" {
   set_time_limit(120s)
   rounds = [Order.probe] + List.filled(5, dig(4, :shotcrete))
+  refusal = "That wasn't done, since another tab has changed the drive."
   tab = open_drive(rounds[..1])
+
+  // A second probe is refused too, but not because of another tab.
+  tab.press("p")
+  expect not tab.is_visible(refusal)
   save_unheard(tab, Saved { orders: rounds })
   tab.click("Follow the advice")
+  expect tab.is_visible(refusal)
   expect tab.count(css(".dug")) == 5 and tab.texts(css(".alarm")) == ["Reading overdue: S1."]
 
   // It has caught up, so its next order counts.
