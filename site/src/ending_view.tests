@@ -59,3 +59,16 @@ test "a time that was gained by ignoring a hold doesn't count" {
   tab = open_drive(advised_orders(110) + hurried)
   expect tab.has_text(css(".verdict"), "The time doesn't count")
 }
+
+test "on a tablet, one click too many on the advice doesn't throw the ending away" {
+  set_time_limit(120s)
+  tab = open_drive(advised_orders(120) + [:read_markers])
+  tab.resize(720, 1200)
+  tab.point_at("Follow the advice", 100.0, 16.0)
+  for _ in 0..2 {
+    tab.pointer_down()
+    tab.pointer_up()
+  }
+
+  expect tab.texts(css(".verdict h3")) == ["Breakthrough, and every section is settling"]
+}
