@@ -1,4 +1,5 @@
-import test_tabs { css, open_tab }
+import test_tabs { css, open_tab, wait }
+import ./drive { Order }
 import ./helpers { advised_orders, dig, up_to_the_schist }
 import ./page_helpers { open_drive }
 
@@ -71,4 +72,19 @@ test "on a tablet, one click too many on the advice doesn't throw the ending awa
   }
 
   expect tab.texts(css(".verdict h3")) == ["Breakthrough, and every section is settling"]
+}
+
+test "however a drive ends, no button can replace it until she has had a second to notice" {
+  set_time_limit(120s)
+  (orders, clicks): (List<Order>, List<Text>) = each(
+    (advised_orders(120) + [:read_markers], ["Read the markers"]),
+    ([dig(4, :spot_bolts)] + List.filled(36, Order.read_markers), ["Drill a probe"]),
+    ([dig(4, :shotcrete)], ["New drive", "stop and see the true rock"]),
+  )
+  tab = open_drive(orders)
+  for button in clicks { tab.click(button) }
+  wait(1s)
+  expect tab.count(css(".debrief button:enabled")) == 0
+  wait(1s)
+  expect tab.count(css(".debrief button:enabled")) == 2
 }
