@@ -3,7 +3,7 @@ import ./creep
 import ./ground { Ground, bands_of }
 import ./history { Ending }
 import ./logbook { section_name }
-import ./mountain { Mountain, mountain_count }
+import ./mountain { Mountain, MountainNumber, mountain_count }
 import ./outlook { Evidence, Meter }
 import ./rock_patch { RockPatch }
 import ./session
@@ -12,19 +12,12 @@ import ./wording { stretch }
 const strip_scale = 6
 
 pub view Debrief(ending: Ending, mountain: Mountain) {
-  live next = mountain.number % mountain_count + 1
-
   <section class="panel debrief">
     <header><h2>"End of the drive"</h2></header>
     <Verdict ending={ending}/>
-    // These buttons keep away from where the last order was clicked, or one click too many would
-    // throw the ending away.
     <div class="row">
       <Tally/>
-      <div class="row end">
-        <button class="primary" on.click={session.start(@next)}>"On to mountain {@next}"</button>
-        <button on.click={session.start(mountain.number)}>"Try this one again"</button>
-      </div>
+      <NextDrive number={mountain.number}/>
     </div>
     <div class="strips">
       <Strip label="Forecast" line={mountain.forecast} evidence={:inferred}/>
@@ -35,6 +28,25 @@ pub view Debrief(ending: Ending, mountain: Mountain) {
       "The schist at {stretch(mountain.squeezing.from, mountain.squeezing.to)} squeezes, which no probe can show."
     </p>
   </section>
+}
+
+view NextDrive(number: MountainNumber) {
+  var is_ready = false
+  live next = number % mountain_count + 1
+
+  // These buttons may appear under the pointer, where one click too many would throw the ending
+  // away.
+  task get_ready {
+    await sleep(1500ms)
+    @is_ready = true
+  }
+
+  <div class="row end">
+    <button class="primary" disabled={not @is_ready} on.click={session.start(@next)}>
+      "On to mountain {@next}"
+    </button>
+    <button disabled={not @is_ready} on.click={session.start(number)}>"Try this one again"</button>
+  </div>
 }
 
 view Verdict(ending: Ending) {

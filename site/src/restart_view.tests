@@ -1,4 +1,4 @@
-import test_tabs { css }
+import test_tabs { css, wait }
 import ./helpers { dig }
 import ./page_helpers { open_drive }
 
@@ -35,6 +35,7 @@ test "giving up shows the truth, and a second try hides it again" {
   expect tab.texts(css(".verdict h3")) == ["You stopped at 4 m"] and tab.count(css(".truth")) == 1
   expect tab.is_disabled("Read the markers")
   (button, title) = each(("Try this one again", "Mountain 1"), ("On to mountain 2", "Mountain 2"))
+  wait(2s)
   tab.click(button)
   expect tab.count(css(".truth")) == 0 and tab.count(css(".dug")) == 0
   expect tab.has_text(css("hgroup"), title)
