@@ -12,3 +12,8 @@ test "it says whether a new section is watched for its support or for its rock" 
   in_schist = up_to_the_schist() + [dig(3, :girders), :read_markers, dig(3, :girders)]
   expect explanation_after(in_schist)?.starts_with("S6 is new, and in weak rock.") == true
 }
+
+test "a section that has been given enough isn't said to have too little support" {
+  ringed = [dig(4, :spot_bolts), :reinforce(0, :closed_ring)]
+  expect explanation_after(ringed)?.contains("has less support") == false
+}
