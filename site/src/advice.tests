@@ -1,6 +1,6 @@
 import ./detours { advise_up_to }
 import ./drive { Drive }
-import ./helpers { dig, drive_after, meters_of, up_to_the_schist }
+import ./helpers { dig, drive_after, drive_then, meters_of, up_to_the_schist }
 import ./mountain { Mountain, MountainNumber }
 import ./support { Plan, Remedy }
 
@@ -94,11 +94,6 @@ test "a wall that's moving too fast for bolts to stop it gets a stronger remedy"
 test "a wall that's slowing too late to be safe gets another remedy" {
   bolted = neglected(64) + [:reinforce(0, :long_bolts), :read_markers, :read_markers]
   expect survives_advice(drive_after(bolted))
-}
-
-fn drive_then(take played: Drive, orders: [Order]) -> Drive {
-  for order in orders { played.carry_out(order) }
-  played
 }
 
 test "however long one section is left, the advice saves it if a new lining would" (

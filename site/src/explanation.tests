@@ -1,6 +1,7 @@
 import ./advice { advise }
+import ./detours { Detour }
 import ./drive { Order }
-import ./helpers { dig, drive_after, up_to_the_schist }
+import ./helpers { dig, drive_after, drive_then, up_to_the_schist }
 
 fn explanation_after(orders: [Order]) -> Text? {
   book = drive_after(orders).book
@@ -16,4 +17,16 @@ test "it says whether a new section is watched for its support or for its rock" 
 test "a section that has been given enough isn't said to have too little support" {
   ringed = [dig(4, :spot_bolts), :reinforce(0, :closed_ring)]
   expect explanation_after(ringed)?.contains("has less support") == false
+}
+
+test "a section that's said to have too little support goes on to speed up" (detour: Detour) {
+  set_time_limit(120s)
+  for stage in detour.stages() {
+    words = explain(advise(stage.book) else continue, stage.book)
+    for section in stage.book.section_indexes() {
+      if not words.starts_with("{section_name(section)} has less support") { continue }
+      later = drive_then(stage, List.filled(3, Order.read_markers))
+      expect later.caved_in is not none or later.book.markers[section].is_accelerating()
+    }
+  }
 }

@@ -19,10 +19,11 @@ pub fn meters_of(count: Size, rock: Rock, is_wet: Bool = false) -> List<Ground> 
 pub fn dig(length: RoundLength, support: Support) -> Order { :advance(Plan { length, support }) }
 
 // Mountain 1 has gneiss to 19 m, squeezing schist to 39 m, and then wet granite.
-pub fn drive_after(orders: [Order]) -> Drive {
-  var made = Drive(Mountain(1))
-  for order in orders { made.carry_out(order) }
-  made
+pub fn drive_after(orders: [Order]) -> Drive { drive_then(Drive(Mountain(1)), orders) }
+
+pub fn drive_then(take played: Drive, orders: [Order]) -> Drive {
+  for order in orders { played.carry_out(order) }
+  played
 }
 
 // Five sound rounds through the first gneiss, which take 39 hours.
