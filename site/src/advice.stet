@@ -149,6 +149,6 @@ fn needs_watching(book: Logbook, index: Size) -> Bool {
   is_weak = book.worst_ground(book.sections[index]).rock.is_weak
   hours_unread = book.hour - book.markers[index].latest().hour
   book.meters_left() == 0
-    or planning.is_too_light(book, index)
+    or book.shortfall(index) > 0
     or (is_weak and hours_unread >= watching_hours)
 }

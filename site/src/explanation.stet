@@ -26,9 +26,7 @@ pub fn explain(advice: Advice, book: Logbook) -> Text {
 
 fn concern(section: Size, book: Logbook) -> Text {
   name = section_name(section)
-  if planning.is_too_light(book, section) {
-    return "{name} has less support than its rock calls for."
-  }
+  if book.shortfall(section) > 0 { return "{name} has less support than its rock calls for." }
 
   if book.meters_left() == 0 {
     return "The tunnel can't be handed over until {name} is seen to settle."

@@ -59,7 +59,7 @@ pub fn squeezed_section(book: Logbook) -> Size? {
 }
 
 // Whether a section's initial class is less than the ground that it exposed calls for.
-pub fn is_too_light(book: Logbook, index: Size) -> Bool {
+fn is_too_light(book: Logbook, index: Size) -> Bool {
   section = book.sections[index]
   book.worst_ground(section).load(section.length) > section.support.strength
 }
