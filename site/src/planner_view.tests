@@ -27,7 +27,7 @@ test "the face is hatched while any of the round is unprobed" {
   expect tab.count(css(".face .hatching")) == 0
   tab.click("5 m")
   expect tab.texts(css(".expected"))
-    == ["16–21 m: schist is only inferred, since 1 m of the round is unprobed."]
+    == ["16–21 m: the probe found schist, and the last 1 m is only inferred."]
   expect tab.count(css(".face .hatching")) == 1
 }
 
