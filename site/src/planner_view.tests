@@ -1,4 +1,7 @@
 import test_tabs { css, open_tab }
+import ./drive { Order }
+import ./helpers { dig }
+import ./page_helpers { open_drive }
 
 with test_tabs
 
@@ -40,4 +43,22 @@ test "a longer round raises the load until the class is too light" {
   tab.click("6 m")
   expect tab.texts(css(".bar b")) == ["26", "24"]
   expect tab.texts(css(".caution")) == ["Too light for this load. Over 4 m loosens gneiss."]
+}
+
+// The probe ends at 20 m, a meter into the schist.
+test "a round's rock is called inferred only if the probe found none of it there" {
+  set_time_limit(120s)
+  tab = open_drive([Order.probe] + List.filled(4, dig(4, :shotcrete)) + [:read_markers])
+  for face in [16, 18, 20] {
+    for length in 1..=6 {
+      tab.click("{length} m")
+      rock = if face + length > 19 { "schist" } else { "gneiss" }
+      words = tab.texts(css(".expected"))[0]
+      expect words.contains(rock) and words.contains("inferred") == (face + length > 20)
+      expect words.contains("{rock} is only inferred") == (face == 20)
+    }
+
+    tab.click("2 m")
+    tab.click("Advance 2 m with class II")
+  }
 }
