@@ -48,10 +48,12 @@ view Prospect(plan: Plan) {
     <div class="figures-ahead">
       <p class="expected">
         <strong>"{wording.stretch(@face, @face + plan.length)}: "</strong>
-        if @unprobed > 0 {
-          "{@worst.noun()} is only inferred, since {@unprobed} m of the round is unprobed."
-        } else {
+        if @unprobed == 0 {
           "the worst that the probe found is {@worst.noun()}."
+        } else if session.book.probed_ahead().has(@worst) {
+          "the probe found {@worst.noun()}, and the last {@unprobed} m is only inferred."
+        } else {
+          "{@worst.noun()} is only inferred, since {@unprobed} m of the round is unprobed."
         }
       </p>
       <Bar
