@@ -50,6 +50,11 @@ pub type Drive {
   claim every meter, seen in @book.seen { seen == @mountain.truth[meter] }
   // Every wall has a marker.
   claim @walls.size == @book.markers.size
+  // There's a cave-in exactly when a wall has closed by 150 mm, and it's at such a wall.
+  claim match @caved_in {
+    some(section) => section < @walls.size and @walls[section].microns >= 150_000
+    none => every wall in @walls { wall.microns < 150_000 }
+  }
 
 pub fn Drive.new(take mountain: Mountain) -> Drive { Drive { mountain, book: Logbook() } }
 

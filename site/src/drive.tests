@@ -1,8 +1,9 @@
 import ./advice { advise }
-import ./detours { Detour }
-import ./helpers { advised_orders, dig, drive_after, meters_of, up_to_the_schist }
+import ./detours { Detour, advise_up_to }
+import ./helpers { advised_orders, dig, drive_after, drive_then, meters_of, up_to_the_schist }
 import ./marker { Reading }
 import ./mountain { MountainNumber }
+import ./support { Support }
 
 test "a probe costs five hours and shows twenty meters, and a second one is refused" {
   book = drive_after([:probe, :probe]).book
@@ -60,7 +61,7 @@ test "whatever is ordered, the logbook has the true ground and the class that wa
   orders: List<Order>,
 ) {
   var played = Drive(Mountain(number))
-  var chosen = List<support.Support>()
+  var chosen = List<Support>()
   for order in orders {
     played.carry_out(order)
     if order is :advance(plan) { chosen.grow_by(played.book.face - chosen.size, plan.support) }
@@ -107,5 +108,28 @@ test "whatever she has done, no wall is speeding up when the advice is to advanc
   set_time_limit(120s)
   for stage in detour.stages() {
     if advise(stage.book)?.order is none | some(:advance(_)) { expect speeding_up(stage) == [] }
+  }
+}
+
+// On these mountains the squeezing schist ends at 107 m, and on none does it end any later.
+test "a dash for the portal can't get a squeezing wall handed over before it shows" {
+  set_time_limit(120s)
+  var start = Drive(Mountain(each(2450, 2685, 3084)))
+  advise_up_to(edit start, 106)
+  quickest = support.lightest_for(start.mountain.truth[119].load(6))
+  remedies =
+    Remedy.all.map(remedy => List.filled(1, Order.reinforce(start.book.sections.size, remedy)))
+  for length in 2..=6 {
+    for class in Support.all {
+      for remedy in remedies + [List<Order>()] {
+        dash = [dig(6, quickest), dig(8 - length, quickest)]
+        var played = drive_then(start, [dig(length, class)] + remedy + dash)
+        while played.caved_in is none and advise(played.book) is some(next) {
+          played.carry_out(next.order)
+        }
+
+        if played.caved_in is none { expect played.book.face == 120 and speeding_up(played) == [] }
+      }
+    }
   }
 }

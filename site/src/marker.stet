@@ -24,7 +24,11 @@ pub fn Marker.record(edit self, reading: Reading) {
   @readings.push(reading)
 }
 
-pub fn Marker.latest(self) -> Reading { @readings[@readings.size - 1] }
+pub fn Marker.latest(self) -> Reading {
+  claim @readings.last() == result
+
+  @readings[@readings.size - 1]
+}
 
 pub fn Marker.due_hour(self) -> Int { @latest().hour + reading_interval }
 

@@ -2,6 +2,7 @@
 .grain { fill: none; stroke: #1c1410; stroke-opacity: 0.45; stroke-width: 0.9 }
 .drop { fill: #1673e6; stroke: #fff; stroke-width: 0.7 }
 .haze { fill: light-dark(#fff, #131c26); fill-opacity: 0.42 }
+.stripe { fill: light-dark(#fff, #131c26a0); fill-opacity: 0.8 }
 
 .zenith { stop-color: light-dark(#7fb8e2, #080f1f) }
 .horizon { stop-color: light-dark(#e9f3f8, #22344f) }

@@ -29,7 +29,7 @@ pub view Patterns() {
         patternTransform="rotate(-45)"
       >
         <rect class="haze" width="7" height="7"/>
-        <rect class="haze" width="2.5" height="7"/>
+        <rect class="haze stripe" width="2.5" height="7"/>
       </pattern>
       <linearGradient id="sky" x2="0" y2="1">
         <stop class="zenith" offset="0"/>

@@ -39,7 +39,7 @@ fn look_of(screenshot: Str, box: BoundingBox) -> Look {
 
   // The stripes are closer together in a narrow window.
   contrast = max(stripe_contrast(rows, 1), stripe_contrast(rows, 2))
-  if contrast >= 8 { :hatched } else if contrast <= 4 { :plain } else { :unclear(contrast) }
+  if contrast >= 14 { :hatched } else if contrast <= 4 { :plain } else { :unclear(contrast) }
 }
 
 // A screenshot, and where the cross-section is in it.

@@ -24,6 +24,8 @@ pub fn Wall.new(rock: Rock, load: Int, is_squeezing: Bool = false) -> Wall {
 }
 
 pub fn Wall.pass_hour(edit self, strength: Int) {
+  claim @microns == old @microns + old @speed
+
   // A wall that's supported for the worst never speeds up.
   claim if strength >= @load + full_squeeze { @speed <= old @speed }
 
