@@ -77,8 +77,7 @@ pub fn advise(book: Logbook) -> Advice? {
   claim if result is some(given) { given.order.is_possible(book) }
 
   if answer_hold(book) is some(advice) { return advice }
-  if avert_cave_in(book) is some(advice) { return advice }
-  if doubt(book) is some(reason) { return read_because(reason) }
+  if doubt(book) is some(reason) { return avert_cave_in(book) else read_because(reason) }
   if book.meters_left() == 0 { return none }
   if squeeze.suspect(book) is some(section) { return read_because(:may_be_squeezing(section)) }
   next = move_on(book)
