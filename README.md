@@ -37,11 +37,12 @@ all the rock above and below the tunnel's walls and the probe's core.
 **Advancing is never recommended while any section's movement is accelerating or its reading is
 overdue.**
 
-- Proved: that rule, for any readings, and that the face is on hold in exactly that state. A
-  recommended round has all been probed, and its class carries the load of the ground that the probe
-  found. Until the tunnel is fit to hand over, there's always advice that the crew can carry out.
-- Only tested: working out a load, showing the advice, and confirming and recording an advance
-  against a hold.
+- Proved: advancing is never recommended while a marker's last three readings show acceleration or
+  its reading is overdue, and the face is on hold in exactly that state. A recommended round has all
+  been probed, and its class carries the load of the ground that the probe found, leaving out any
+  squeeze. Until the tunnel is fit to hand over, there's always advice that the crew can carry out.
+- Only tested: that no wall is really speeding up, unseen, when the advice is to advance. So are
+  working out a load, showing the advice, and confirming and recording an advance against a hold.
 
 **Only a reading clears an alarm.**
 
@@ -71,25 +72,33 @@ separately.**
 **The true rock appears only when no more orders can be given.**
 
 - Proved: a drive gives out its mountain exactly when it accepts no order, and it ends only at a
-  handover, at a cave-in or when you stop. Once a saved drive has given out its mountain, adding an
-  order to it is refused, even from a tab that still shows it under way.
+  handover, at a cave-in or when you stop. There's a cave-in exactly when a wall has closed by
+  150 mm. Once a saved drive has given out its mountain, adding an order to it is refused. An order,
+  a stop or a new drive is refused if what's saved isn't the drive that the tab shows.
 - Checked by the compiler: the mountain is private to the drive's history, and package.stet stops a
   view from generating one or replaying a drive.
-- Only tested: that the page saves its orders only through that check.
+- Only tested: that the page saves only through those checks.
 
 Also only tested: the guess at the rock ahead, the mountains, times and par, saving and replaying
-the orders, and that following the advice gets through without a cave-in, even after one rash round.
+the orders, the reasons that the advice gives, and that following it gets through without a cave-in,
+even after one rash round. If one section has been left to run away and has just been read, the
+advice saves it whenever a new lining would.
 
 Checked at run time: a save that can't be read, or whose mountain number or round length is out of
-range, gives a fresh drive. A saved order that couldn't be carried out is skipped.
+range, gives a fresh drive and a warning. A saved order that couldn't be carried out is skipped.
 
 ## Where the brief was open
 
 - **"Accelerating" goes by the readings,** since the console can't see into the mountain. A section
   is accelerating if it moved faster between its last two readings than between the two before, by
-  any amount. So a wall can speed up unseen between readings, and the advice may be to advance
-  meanwhile. That's why it asks for extra readings in weak or lightly supported rock. Reinforcing
-  doesn't clear an alarm, and only a reading does. Readings have no noise.
+  any amount. Reinforcing doesn't clear an alarm, and only a reading does. Readings have no noise.
+- **The advice also waits for a wall that may be speeding up unseen.** Squeezing schist looks
+  "Settling" until the squeeze outgrows its support. From that hour, the advice asks for three
+  readings before it advances, which settle it for the whole band. That's not a hold, so you can dig
+  on without confirming. A wall can still turn while a recommended round is being dug.
+- **The advice reinforces one section at a time,** starting with the one that has closed the most.
+  It takes the lightest remedy that would stop that wall, and assumes that dry schist squeezes. If
+  several are running away, it can lose one that quicker remedies for the others would have saved.
 - **A reading is overdue** after more than 24 hours, even on a section that has settled.
 - **You may advance against a hold,** once you've confirmed it. The diary records that, and your
   time doesn't count.
@@ -98,20 +107,21 @@ range, gives a fresh drive. A saved order that couldn't be carried out is skippe
 - **A reinforcement is listed from the hour that it's begun,** even if a cave-in interrupts it. An
   interrupted round, probe or reading isn't recorded.
 - **Tabs share one drive.** A tab that has missed another's save, as a frozen one can, drops its
-  next order or its request to stop, and shows the drive as it now is.
+  next order, stop or new drive. It says so, and shows the drive as it now is.
+- **The drive is in the browser's local storage,** so a browser that's killed can lose its last
+  minute of orders.
 
 ## The code, in site/src
 
 | Files | What they have |
 |-|-|
 | ground, support, marker, logbook, records | What the geologist knows and records |
-| creep, outlook, planning, advice, par | What's worked out from that, and the time to beat |
+| creep, squeeze, outlook, planning, reinforcing, advice, par | What's worked out from that, and the time to beat |
 | mountain, wall, drive | The hidden truth, and the orders that are carried out against it |
 | history, session | The saved orders, their replay, and the page's state |
 | scene, chart, wording, explanation | Geometry and words for the views |
 | app, \*_view and the rest | The views, with their style sheets beside them |
 
-It uses Stet's look, data tables, tabs, dialogs, shortcuts, icons and zoomable. It leaves out
-toasts, since every order has news and that stays in the advice panel, and tooltips, since each
-control shows its cost and the field guide has the rest. Stet has no chart part here, so the chart
-is drawn by hand.
+It uses Stet's look, data tables, tabs, dialogs, toasts, shortcuts, icons and zoomable. It leaves
+out tooltips, since each control shows its cost and the field guide has the rest. Stet has no chart
+part here, so the chart is drawn by hand.
