@@ -81,8 +81,8 @@ separately.**
 
 Also only tested: the guess at the rock ahead, the mountains, times and par, saving and replaying
 the orders, the reasons that the advice gives, and that following it gets through without a cave-in,
-even after one rash round. If one section has been left to run away and has just been read, the
-advice saves it whenever a new lining would.
+even after one rash round. If one section has been read all along but left to run away, the advice
+saves it whenever a new lining would.
 
 Checked at run time: a save that can't be read, or whose mountain number or round length is out of
 range, gives a fresh drive and a warning. A saved order that couldn't be carried out is skipped.
