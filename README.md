@@ -9,6 +9,7 @@ It's written in Stet, whose pages are experimental, and has only been tried in C
     stet prove
 
 - **Drill a probe** (P) to see the next 20 m. The cross-section slides the forecast to fit it.
+- **Drain** (D) or **grout** (G) the probed ground ahead, so that it needs less support.
 - **Advance** (A) by 1 to 6 m, with one of four support classes. Heavier support takes longer.
 - **Read the markers** (R). The page fits a creep curve to each section, to see if it's settling.
   Click a section for its chart, and **reinforce** it there if it speeds up.
@@ -17,6 +18,22 @@ It's written in Stet, whose pages are experimental, and has only been tried in C
 The true rock is revealed when the tunnel is through and every section is settling, when a section
 caves in, or when you stop early under "New drive". There are 9,999 numbered mountains, and the
 drive is saved in the browser. The rock mechanics are a toy: the numbers are made up for play.
+
+## Treating the ground
+
+| Order | Takes | Treats each probed meter that's | And then that meter |
+|-|-|-|-|
+| Drain | 4 h | wet, among the next 12 m | loses the 6 points of load that water adds |
+| Grout | 8 h | dry or drained, among the next 8 m | has 10 less load, and a longest round that's 2 m longer, up to 6 m |
+
+- A treatment lasts, and no meter gets the same one twice. One with nothing to treat can't be
+  ordered. It can be ordered during a hold, and isn't recorded if a cave-in interrupts it.
+- A round's walls go by its meter of highest load after treatment. In a tie, the weaker rock counts,
+  and then the nearer meter.
+- Grout doesn't stop a squeeze, and schist that was found wet never squeezes. Once a reinforced
+  section has shown that its band squeezes, the planner and the advice add 8 to that band's load.
+- The advice recommends a treatment only when it saves more hours of digging than it takes, on
+  ground that's already probed. A drain may count the grouting that it allows.
 
 ## The rules
 
@@ -59,6 +76,11 @@ separately.**
   changes or drops a section or a reinforcement. The rows for the two tables have each one once,
   with its own section and meters, and its class or its remedy.
 - Only tested: what the tables draw from those rows, up to 120 of them.
+
+**Only probed, undug meters are ever treated, and neither a treatment nor the offer of one says
+anything about rock that's only inferred.**
+
+**A treatment is listed on its own, and never counts as initial support or as a reinforcement.**
 
 **A tunnel is handed over when it's through and every section is settling.**
 
