@@ -1,13 +1,13 @@
 import test_tabs { css, open_tab, wait }
 import ./drive { Order }
-import ./helpers { advised_orders, dig, up_to_the_schist }
+import ./helpers { untreated_orders, dig, up_to_the_schist }
 import ./page_helpers { open_drive }
 
 with test_tabs
 
 test "the last round is cut short, and the truth waits until it's seen to settle" {
   set_time_limit(120s)
-  tab = open_drive(advised_orders(118))
+  tab = open_drive(untreated_orders(118))
   expect tab.is_disabled("3 m") and tab.is_disabled("Drill a probe")
   tab.click("Advance 2 m with class II")
   tab.click("Read the markers")
@@ -57,13 +57,13 @@ test "the truth is labeled, and comes just as the last button that gives an orde
 test "a time that was gained by ignoring a hold doesn't count" {
   set_time_limit(120s)
   hurried = [dig(4, :arches), dig(4, :arches), dig(2, :shotcrete), :read_markers, :read_markers]
-  tab = open_drive(advised_orders(110) + hurried)
+  tab = open_drive(untreated_orders(110) + hurried)
   expect tab.has_text(css(".verdict"), "The time doesn't count")
 }
 
 test "on a tablet, one click too many on the advice doesn't throw the ending away" {
   set_time_limit(120s)
-  tab = open_drive(advised_orders(120) + [:read_markers])
+  tab = open_drive(untreated_orders(120) + [:read_markers])
   tab.resize(720, 1200)
   tab.point_at("Follow the advice", 100.0, 16.0)
   for _ in 0..2 {
@@ -77,7 +77,7 @@ test "on a tablet, one click too many on the advice doesn't throw the ending awa
 test "however a drive ends, no button can replace it until she has had a second to notice" {
   set_time_limit(120s)
   (orders, clicks): (List<Order>, List<Text>) = each(
-    (advised_orders(120) + [:read_markers], ["Read the markers"]),
+    (untreated_orders(120) + [:read_markers], ["Read the markers"]),
     ([dig(4, :spot_bolts)] + List.filled(36, Order.read_markers), ["Drill a probe"]),
     ([dig(4, :shotcrete)], ["New drive", "stop and see the true rock"]),
   )

@@ -1,6 +1,8 @@
+import json
 import ./advice { advise }
 import ./drive { Drive, Order }
 import ./ground { Ground, Rock, RoundLength }
+import ./history { Saved }
 import ./marker { Marker, Reading }
 import ./mountain { Mountain }
 import ./support { Plan, Support }
@@ -36,6 +38,22 @@ pub fn advised_orders(until_face: Int) -> List<Order> {
   var played = drive_after([]), orders = List<Order>()
   while played.book.face < until_face {
     order = advise(played.book)?.order else panic("the advice stopped early")
+    played.carry_out(order)
+    orders.push(order)
+  }
+
+  orders
+}
+
+// What the page saved for following all the advice on mountain 1, before there were treatments.
+pub const untreated_save: Str = embed "../test-support/untreated_drive.json"
+
+// That drive's orders, until the face has got this far.
+pub fn untreated_orders(until_face: Int) -> List<Order> {
+  saved = json.try_decode<Saved>(untreated_save) else panic("an old save can't be read")
+  var played = drive_after([]), orders = List<Order>()
+  for order in saved.orders {
+    if played.book.face >= until_face { break }
     played.carry_out(order)
     orders.push(order)
   }

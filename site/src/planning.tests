@@ -1,6 +1,6 @@
 import ./detours { Detour }
 import ./drive { Order }
-import ./helpers { advised_orders, dig, drive_after, meters_of, up_to_the_schist }
+import ./helpers { untreated_orders, dig, drive_after, meters_of, up_to_the_schist }
 
 fn plan_for(core: [Ground]) -> Plan? {
   var book = Logbook()
@@ -37,7 +37,7 @@ test "a squeezed section raises the class for the rest of its band, but a precau
 }
 
 test "a squeezed round that ends in granite doesn't raise the class for the granite" {
-  across = advised_orders(37) + [dig(3, :girders), :probe] + List.filled(5, Order.read_markers)
+  across = untreated_orders(37) + [dig(3, :girders), :probe] + List.filled(5, Order.read_markers)
   book = drive_after(across + [:reinforce(11, :long_bolts)]).book
   expect book.face == 40 and book.markers[11].is_accelerating()
   expect best_plan(book) == Plan { length: 6, support: :shotcrete }

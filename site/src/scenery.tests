@@ -1,7 +1,7 @@
 // Looks for the hatching in the pixels that Chromium draws, where the pattern, the style sheets and
 // the order of the layers all count. These tests only run with --scripts.
 import test_tabs { BoundingBox, BrowserTab, css }
-import ./helpers { advised_orders, dig }
+import ./helpers { untreated_orders, dig }
 import ./page_helpers { open_drive }
 import ./scene { axis, x_of }
 
@@ -82,7 +82,7 @@ test "all the unprobed rock looks hatched, and the walls and the core don't" {
   is_dark = each(false, true)
 
   // This has dug to 40 m and probed to 57 m, so there's every rock ahead, and water.
-  tab = open_drive(advised_orders(40))
+  tab = open_drive(untreated_orders(40))
   tab.set_dark_mode(is_dark)
   picture = Picture(tab, "section-dark-{is_dark}")
   expect picture.unhatched_meters(57, 120, on_the_axis) == []
