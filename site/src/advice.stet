@@ -68,7 +68,7 @@ pub fn advise(book: Logbook) -> Advice? {
   // The crew is never sent into rock that nobody has seen, or under support too light for it.
   claim if result?.order is some(:advance(plan)) {
     every meter in book.face..book.face + plan.length {
-      meter < book.seen.size and book.seen[meter].load(plan.length) <= plan.support.strength
+      meter < book.seen.size and book.condition(meter).load(plan.length) <= plan.support.strength
     }
   }
 

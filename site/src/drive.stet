@@ -1,7 +1,6 @@
 // One attempt on a mountain. It carries out the geologist's orders against the hidden truth, and
 // writes what they show into her logbook.
 import json { Json }
-import ./ground
 import ./logbook { Logbook, ProbeHole, Reinforcement, Section }
 import ./marker { Reading, collapse_microns }
 import ./mountain { Mountain }
@@ -190,12 +189,8 @@ spec fn has_read(walls: [Wall], before: Logbook, after: Logbook) -> Bool {
 }
 
 fn Drive.finish_round(edit self, plan: Plan) {
-  (from, to) = (@book.face, @book.face + plan.length)
-  exposed = @mountain.truth[from..to]
-  worst = ground.worst(exposed, plan.length)
-  is_squeezing = worst == @mountain.squeezing.ground
-    and from < @mountain.squeezing.to
-    and @mountain.squeezing.from < to
-  @walls.push(Wall(worst.rock, worst.load(plan.length), is_squeezing: is_squeezing))
-  @book.record_advance(exposed, plan.support)
+  @book.record_advance(@mountain.truth[@book.face..@book.face + plan.length], plan.support)
+  dug = @book.sections[@book.sections.size - 1]
+  is_squeezing = @mountain.squeezing.has(@book.worst_meter(dug))
+  @walls.push(Wall(@book.worst_ground(dug).rock, @book.load(dug), is_squeezing: is_squeezing))
 }

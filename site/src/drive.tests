@@ -1,4 +1,5 @@
 import ./advice { advise }
+import ./condition { Condition }
 import ./detours { Detour, advise_up_to }
 import ./helpers { advised_orders, dig, drive_after, drive_then, meters_of, up_to_the_schist }
 import ./marker { Reading }
@@ -116,7 +117,7 @@ test "a dash for the portal can't get a squeezing wall handed over before it sho
   set_time_limit(120s)
   var start = Drive(Mountain(each(2450, 2685, 3084)))
   advise_up_to(edit start, 106)
-  quickest = support.lightest_for(start.mountain.truth[119].load(6))
+  quickest = support.lightest_for(Condition { ground: start.mountain.truth[119] }.load(6))
   remedies =
     Remedy.all.map(remedy => List.filled(1, Order.reinforce(start.book.sections.size, remedy)))
   for length in 2..=6 {

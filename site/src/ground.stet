@@ -26,26 +26,11 @@ pub fn Ground.noun(self) -> Text {
   if @is_wet { "wet {@rock.noun}" } else { @rock.noun }
 }
 
-// How hard this ground presses on its support, when it's dug in a round of this length.
-pub fn Ground.load(self, length: RoundLength) -> Int {
-  loosening = max(length - @rock.span, 0) * load_per_extra_meter
-  @rock.load + loosening + if @is_wet { water_load } else { 0 }
-}
-
 // Some dry schist presses harder than it looks, and no probe can tell which.
 pub fn Ground.may_squeeze(self) -> Bool { @rock == :schist and not @is_wet }
 
 // What squeezing ground has added to its load, this many hours after it was dug.
 pub fn squeeze_after(hours: Int) -> Int { min(hours / 2, full_squeeze) }
-
-// A round has to be supported for its worst meter.
-pub fn worst(round: [Ground], length: RoundLength) -> Ground {
-  require not round.is_empty()
-  claim round.has(result)
-  claim every ground in round { ground.load(length) <= result.load(length) }
-
-  round.max_by(ground => ground.load(length)) else panic("a round has at least one meter")
-}
 
 // A run of the same ground, from meter `from` up to but not including `to`.
 pub data Band { from: Size, to: Size, ground: Ground }

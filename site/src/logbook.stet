@@ -1,5 +1,6 @@
 // The site's record: everything that the geologist has done and seen, and nothing that's still
 // hidden in the mountain. The advice and her drawing are worked out from this.
+import ./condition { Condition, find_worst }
 import ./ground { Band, Ground, RoundLength, bands_of, tunnel_length }
 import ./marker { Marker, Reading }
 import ./support { Remedy, Support }
@@ -107,14 +108,29 @@ pub fn Logbook.meters_left(self) -> Size { tunnel_length - @face }
 // The ground that has been probed but not yet dug.
 pub fn Logbook.probed_ahead(self) -> [Ground] { @seen[@face..] }
 
-pub fn Logbook.worst_ground(self, section: Section) -> Ground {
-  ground.worst(@seen[section.from..section.to()], section.length)
+pub fn Logbook.condition(self, meter: Size) -> Condition { Condition { ground: @seen[meter] } }
+
+pub fn Logbook.conditions(self, from: Size, to: Size) -> List<Condition> {
+  List.filled_by(to - from, offset => @condition(from + offset))
+}
+
+// The meter that a section's walls go by.
+pub fn Logbook.worst_meter(self, section: Section) -> Size {
+  section.from + find_worst(@conditions(section.from, section.to()), section.length)
+}
+
+// That meter's ground, as it was found.
+pub fn Logbook.worst_ground(self, section: Section) -> Ground { @seen[@worst_meter(section)] }
+
+// How hard a section's ground presses on its support, leaving out any squeeze.
+pub fn Logbook.load(self, section: Section) -> Int {
+  @condition(@worst_meter(section)).load(section.length)
 }
 
 // A round may cross a contact. Its walls then move with the band that has its worst ground.
 pub fn Logbook.worst_band(self, section: Section) -> Band {
-  worst = @worst_ground(section)
-  bands_of(@seen).first_where(band => band.to > section.from and band.ground == worst)
+  worst = @worst_meter(section)
+  bands_of(@seen).first_where(band => band.has(worst))
     else panic("a section's ground has been seen")
 }
 
@@ -133,8 +149,7 @@ pub fn Logbook.strength(self, section: Size) -> Int {
 
 // How much more strength a section's ground calls for. It's negative if there's some to spare.
 pub fn Logbook.shortfall(self, section: Size) -> Int {
-  dug = @sections[section]
-  @worst_ground(dug).load(dug.length) - @strength(section)
+  @load(@sections[section]) - @strength(section)
 }
 
 // People count sections from 1.

@@ -1,5 +1,6 @@
 // The panel in which the next round's length and support are chosen.
 import icons { Icon }
+import ./condition { Condition, find_worst }
 import ./face_view { FacePicture }
 import ./ground { longest_round }
 import ./order_button { OrderButton }
@@ -35,37 +36,41 @@ pub view Planner() {
 // What the round is likely to meet, and how its support would measure up.
 view Prospect(plan: Plan) {
   live face = session.book.face
-  live meters = session.likely[@face..@face + plan.length].map(meter => meter.ground)
-  live worst = ground.worst(@meters, plan.length)
+  live meters =
+    session.likely[@face..@face + plan.length].map(meter => Condition { ground: meter.ground })
+  live worst = @meters[find_worst(@meters, plan.length)]
   live unprobed = max(plan.length - session.book.probed_ahead().size, 0)
   live load = @worst.load(plan.length)
 
   <div class="prospect">
     <FacePicture
-      meter={Meter { ground: @worst, evidence: if @unprobed > 0 { :inferred } else { :probed } }}
+      meter={Meter {
+        ground: @worst.ground,
+        evidence: if @unprobed > 0 { :inferred } else { :probed },
+      }}
       support={plan.support}
     />
     <div class="figures-ahead">
       <p class="expected">
         <strong>"{wording.stretch(@face, @face + plan.length)}: "</strong>
         if @unprobed == 0 {
-          "the worst that the probe found is {@worst.noun()}."
-        } else if session.book.probed_ahead().has(@worst) {
-          "the probe found {@worst.noun()}, and the last {@unprobed} m is only inferred."
+          "the worst that the probe found is {@worst.ground.noun()}."
+        } else if session.book.probed_ahead().has(@worst.ground) {
+          "the probe found {@worst.ground.noun()}, and the last {@unprobed} m is only inferred."
         } else {
-          "{@worst.noun()} is only inferred, since {@unprobed} m of the round is unprobed."
+          "{@worst.ground.noun()} is only inferred, since {@unprobed} m of the round is unprobed."
         }
       </p>
       <Bar
         label={if @unprobed > 0 { "Load?" } else { "Load" }}
         points={@load}
-        data-rock={@worst.rock}
+        data-rock={@worst.ground.rock}
       />
       <Bar label="Strength" points={plan.support.strength} data-support={plan.support}/>
       <p class="caution danger">
         if @load > plan.support.strength { "Too light for this load. " }
-        if plan.length > @worst.rock.span {
-          <span class="warning">"Over {@worst.rock.span} m loosens {@worst.rock.noun}."</span>
+        if plan.length > @worst.span() {
+          <span class="warning">"Over {@worst.span()} m loosens {@worst.ground.rock.noun}."</span>
         }
       </p>
     </div>

@@ -1,11 +1,12 @@
 // Chooses the length and support of the next round, from the probes and from how the last sections
 // behaved.
-import ./ground { Ground, RoundLength, bands_of, longest_round }
+import ./condition { Condition, find_worst }
+import ./ground { longest_round }
 import ./logbook { Logbook }
 import ./support { Plan, lightest_for }
 
 // Whether the whole round has been probed, and the class carries every meter of it.
-pub fn is_sound(plan: Plan, ahead: [Ground]) -> Bool {
+pub fn is_sound(plan: Plan, ahead: [Condition]) -> Bool {
   plan.length <= ahead.size
     and ahead[..plan.length].all(meter => meter.load(plan.length) <= plan.support.strength)
 }
@@ -13,13 +14,13 @@ pub fn is_sound(plan: Plan, ahead: [Ground]) -> Bool {
 // The quickest round for each meter gained, among those that loosen no rock. It's none if the probe
 // doesn't reach far enough for a full round.
 pub fn best_plan(book: Logbook) -> Plan? {
-  claim if result is some(plan) { is_sound(plan, book.probed_ahead()) }
+  claim if result is some(plan) { is_sound(plan, book.conditions(book.face, book.seen.size)) }
   claim if book.probed_ahead().size >= min(longest_round, book.meters_left()) > 0 {
     result is not none
   }
 
-  ahead = book.probed_ahead()
-  if ahead.size < book.meters_left() and ahead.all(meter => meter.rock.span > ahead.size) {
+  ahead = book.conditions(book.face, book.seen.size)
+  if ahead.size < book.meters_left() and ahead.all(meter => meter.span() > ahead.size) {
     return none
   }
 
@@ -28,15 +29,15 @@ pub fn best_plan(book: Logbook) -> Plan? {
 }
 
 // The longest come first, so that they win a tie.
-fn careful_plans(ahead: [Ground], least_strength: Int) -> List<Plan> {
+fn careful_plans(ahead: [Condition], least_strength: Int) -> List<Plan> {
   // A single meter of any ground can be dug soundly.
   claim ahead.is_empty() or (result.last() is some(shortest) and is_sound(shortest, ahead))
 
   var plans = List<Plan>()
   for length in reverse 1..=min(longest_round, ahead.size) {
     round = ahead[..length]
-    if round.any(meter => meter.rock.span < length) { continue }
-    load = ground.worst(round, length).load(length)
+    if round.any(meter => meter.span() < length) { continue }
+    load = round[find_worst(round, length)].load(length)
     plans.push(Plan { length, support: lightest_for(max(load, least_strength)) })
   }
 
@@ -61,5 +62,5 @@ pub fn squeezed_section(book: Logbook) -> Size? {
 // Whether a section's initial class is less than the ground that it exposed calls for.
 fn is_too_light(book: Logbook, index: Size) -> Bool {
   section = book.sections[index]
-  book.worst_ground(section).load(section.length) > section.support.strength
+  book.load(section) > section.support.strength
 }

@@ -1,6 +1,7 @@
 // What holds the tunnel open, and how long it takes to install.
 import json { Json }
-import ./ground { Ground, RoundLength }
+import ./condition { Condition }
+import ./ground { RoundLength }
 
 const blasting_hours = 4
 
@@ -47,8 +48,8 @@ pub fn thousandths_kept(spare_strength: Int) -> Size {
 }
 
 // No ground is a dead end. A new lining holds it, however badly the round was planned.
-claim every ground: Ground {
+claim every meter: Condition {
   every plan: Plan {
-    ground.load(plan.length) <= plan.support.strength + Remedy.new_lining.strength
+    meter.load(plan.length) <= plan.support.strength + Remedy.new_lining.strength
   }
 }
