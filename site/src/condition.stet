@@ -1,6 +1,7 @@
 // A meter of ground as the crew will meet it: what was found there, and what's been done to it.
 // Every load is worked out from one of these, so none can overlook a treatment.
 import ./ground { Ground, RoundLength, load_per_extra_meter, longest_round, water_load }
+import ./treatment { Treatment }
 
 pub const grout_relief = 10
 pub const grout_extra_span = 2
@@ -8,6 +9,14 @@ pub const grout_extra_span = 2
 pub data Condition { ground: Ground, is_drained: Bool = false, is_grouted: Bool = false }
 
 pub fn Condition.holds_water(self) -> Bool { @ground.is_wet and not @is_drained }
+
+// Water washes grout out, and no meter gets the same treatment twice.
+pub fn Condition.can_take(self, kind: Treatment) -> Bool {
+  match kind {
+    :drain => @holds_water()
+    :grout => not @holds_water() and not @is_grouted
+  }
+}
 
 // The longest round that doesn't loosen this meter.
 pub fn Condition.span(self) -> RoundLength {

@@ -1,10 +1,11 @@
 // One attempt on a mountain. It carries out the geologist's orders against the hidden truth, and
 // writes what they show into her logbook.
 import json { Json }
-import ./logbook { Logbook, ProbeHole, Reinforcement, Section }
+import ./logbook { Logbook, ProbeHole, Reinforcement, Section, TreatedGround }
 import ./marker { Reading, collapse_microns }
 import ./mountain { Mountain }
 import ./support { Plan, Remedy }
+import ./treatment { Treatment }
 import ./wall { Wall }
 
 pub const probe_reach = 20
@@ -14,6 +15,7 @@ pub type Order =
   | read_markers
   | advance(plan: Plan)
   | reinforce(section: Size, remedy: Remedy)
+  | treat(kind: Treatment)
 
 pub Order is Json
 
@@ -23,6 +25,7 @@ pub fn Order.hours(self) -> Size {
     :read_markers => 2
     :advance(plan) => plan.hours()
     :reinforce(_, remedy) => remedy.hours
+    :treat(kind) => kind.hours
   }
 }
 
@@ -34,6 +37,7 @@ pub fn Order.is_possible(self, book: Logbook) -> Bool {
     :advance(plan) => plan.length <= book.meters_left()
     :reinforce(section, remedy) =>
       section < book.sections.size and not book.has_remedy(section, remedy)
+    :treat(kind) => not book.treatable(kind).is_empty()
   }
 }
 
@@ -59,7 +63,7 @@ pub fn Drive.new(take mountain: Mountain) -> Drive { Drive { mountain, book: Log
 
 pub fn Drive.accepts(self, order: Order) -> Bool {
   // Short of a cave-in, any round that fits can be dug, and any section can be read or given a
-  // remedy that it hasn't had.
+  // remedy that it hasn't had. A treatment needs something to treat, hold or no hold.
   claim if @caved_in is none {
     match order {
       :probe => result == (@book.seen.size < min(@book.face + 20, 120))
@@ -69,6 +73,7 @@ pub fn Drive.accepts(self, order: Order) -> Bool {
         == (section < @book.sections.size and every added in @book.reinforcements {
           (added.section, added.remedy) != (section, remedy)
         })
+      :treat(kind) => result == (@book.treatable(kind).size > 0)
     }
   } else {
     not result
@@ -108,6 +113,15 @@ pub fn Drive.carry_out(edit self, order: Order) {
       == old @book.reinforcements + [Reinforcement { section, remedy, hour: old @book.hour }]
   } else {
     @book.reinforcements == old @book.reinforcements
+  }
+
+  // A finished treatment is listed with just the meters that were offered, and nothing else is.
+  claim if order is :treat(kind) and has_finished(order, old self, self) {
+    @book.treatments
+      == old @book.treatments
+        + [TreatedGround { kind, meters: old @book.treatable(kind), finished_hour: @book.hour }]
+  } else {
+    @book.treatments == old @book.treatments
   }
 
   // A hole is recorded only where one was drilled, so no other rock can be drawn as probed.
@@ -150,6 +164,7 @@ pub fn Drive.carry_out(edit self, order: Order) {
     :read_markers => @read_markers()
     :advance(plan) => @finish_round(plan)
     :reinforce(_, _) => {}
+    :treat(kind) => @book.record_treatment(kind)
   }
 }
 

@@ -4,7 +4,7 @@ import ./drive { Drive, Order }
 import ./ground { Ground, Rock, RoundLength }
 import ./history { Saved }
 import ./marker { Marker, Reading }
-import ./mountain { Mountain }
+import ./mountain { Mountain, MountainNumber }
 import ./support { Plan, Support }
 
 // A marker that was set at hour 0, with these later readings, each an hour and its microns.
@@ -18,10 +18,21 @@ pub fn meters_of(count: Size, rock: Rock, is_wet: Bool = false) -> List<Ground> 
   List.filled(count, Ground { rock, is_wet })
 }
 
+pub fn meters(from: Size, to: Size) -> List<Size> {
+  List.filled_by(to - from, offset => from + offset)
+}
+
+pub const drain: Order = :treat(:drain)
+pub const grout: Order = :treat(:grout)
+
 pub fn dig(length: RoundLength, support: Support) -> Order { :advance(Plan { length, support }) }
 
 // Mountain 1 has gneiss to 19 m, squeezing schist to 39 m, and then wet granite.
-pub fn drive_after(orders: [Order]) -> Drive { drive_then(Drive(Mountain(1)), orders) }
+pub fn drive_after(orders: [Order]) -> Drive { drive_on(1, orders) }
+
+pub fn drive_on(mountain: MountainNumber, orders: [Order]) -> Drive {
+  drive_then(Drive(Mountain(mountain)), orders)
+}
 
 pub fn drive_then(take played: Drive, orders: [Order]) -> Drive {
   for order in orders { played.carry_out(order) }

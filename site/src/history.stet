@@ -141,6 +141,8 @@ fn report(order: Order, played: Drive) -> Text {
       "Dug {section_name(book.sections.size - 1)} with class {plan.support.numeral}: {exposed}."
     }
     :reinforce(_, _) => "{wording.command(order)} installed."
+    :treat(kind) =>
+      "{kind.done} {wording.stretches(book.treatments[book.treatments.size - 1].meters)}."
   }
 }
 

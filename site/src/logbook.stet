@@ -4,6 +4,7 @@ import ./condition { Condition, find_worst }
 import ./ground { Band, Ground, RoundLength, bands_of, tunnel_length }
 import ./marker { Marker, Reading }
 import ./support { Remedy, Support }
+import ./treatment { Treatment }
 
 // One advance. Meters count from 0 at the portal, so the section has meters `from` to `to() - 1`.
 pub data Section { from: Size, length: RoundLength, support: Support, finished_hour: Size }
@@ -19,6 +20,13 @@ pub fn ProbeHole.has(self, meter: Int) -> Bool { @from <= meter < @to }
 // `section` is a position in the logbook's sections, and `hour` is when the work began.
 pub data Reinforcement { section: Size, remedy: Remedy, hour: Size }
 
+// One finished treatment. Its meters are in order, and needn't be next to each other.
+pub data TreatedGround { kind: Treatment, meters: List<Size>, finished_hour: Size }
+
+pub fn TreatedGround.has(self, kind: Treatment, meter: Int) -> Bool {
+  @kind == kind and @meters.has(meter)
+}
+
 pub type Logbook {
   pub readonly hour: Size = 0,
   pub readonly face: Size = 0,
@@ -28,6 +36,7 @@ pub type Logbook {
   pub readonly sections: List<Section> = [],
   pub readonly markers: List<Marker> = [],
   pub readonly reinforcements: List<Reinforcement> = [],
+  pub readonly treatments: List<TreatedGround> = [],
 }
   // Each dug meter has exactly one initial support class, and no other meter has any.
   claim every meter: Int {
@@ -99,6 +108,10 @@ pub fn Logbook.record_reinforcement(edit self, section: Size, remedy: Remedy) {
   @reinforcements.push(Reinforcement { section, remedy, hour: @hour })
 }
 
+pub fn Logbook.record_treatment(edit self, kind: Treatment) {
+  @treatments.push(TreatedGround { kind, meters: @treatable(kind), finished_hour: @hour })
+}
+
 pub fn Logbook.section_indexes(self) -> List<Size> {
   List.filled_by(@sections.size, index => index)
 }
@@ -108,7 +121,26 @@ pub fn Logbook.meters_left(self) -> Size { tunnel_length - @face }
 // The ground that has been probed but not yet dug.
 pub fn Logbook.probed_ahead(self) -> [Ground] { @seen[@face..] }
 
-pub fn Logbook.condition(self, meter: Size) -> Condition { Condition { ground: @seen[meter] } }
+// How many probed meters, from the face on, a treatment can get to.
+pub fn Logbook.probed_reach(self, kind: Treatment) -> Size { min(kind.reach, @probed_ahead().size) }
+
+// The meters that a treatment would treat, if it were ordered now.
+pub fn Logbook.treatable(self, kind: Treatment) -> List<Size> {
+  in_reach: List<Size> = List.filled_by(@probed_reach(kind), offset => @face + offset)
+  in_reach.filter(meter => @condition(meter).can_take(kind))
+}
+
+pub fn Logbook.is_treated(self, kind: Treatment, meter: Int) -> Bool {
+  @treatments.any(done => done.has(kind, meter))
+}
+
+pub fn Logbook.condition(self, meter: Size) -> Condition {
+  Condition {
+    ground: @seen[meter],
+    is_drained: @is_treated(:drain, meter),
+    is_grouted: @is_treated(:grout, meter),
+  }
+}
 
 pub fn Logbook.conditions(self, from: Size, to: Size) -> List<Condition> {
   List.filled_by(to - from, offset => @condition(from + offset))

@@ -12,6 +12,18 @@ pub fn clock(hour: Int) -> Text {
 
 pub fn stretch(from: Int, to: Int) -> Text { "{from}–{to} m" }
 
+// Some meters, in order, as the stretches that they make up.
+pub fn stretches(meters: [Size]) -> Text {
+  var runs = List<Text>(), first = 0
+  for at, meter in meters {
+    if meters.get(at + 1) == meter + 1 { continue }
+    runs.push(stretch(meters[first], meter + 1))
+    first = at + 1
+  }
+
+  runs.join(", ")
+}
+
 pub fn measure(amount: F64?, unit: Str) -> Text {
   known = amount else return "–"
   "{known.to_fixed(1)} {unit}"
@@ -33,9 +45,11 @@ pub fn command(order: Order) -> Text {
     :read_markers => "Read the markers"
     :advance(plan) => "Advance {plan.length} m with class {plan.support.numeral}"
     :reinforce(section, remedy) => "{remedy.label} for {section_name(section)}"
+    :treat(kind) => "{kind.label} the ground ahead"
   }
 }
 
+expect stretches([0, 1, 4, 6, 7]) == "0–2 m, 4–5 m, 6–8 m"
 expect due(0) == "now"
 expect clock(0) == "Day 1, 06:00"
 expect clock(18) == "Day 2, 00:00"
