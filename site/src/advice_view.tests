@@ -1,6 +1,6 @@
 import test_tabs { BrowserTab, css, open_tab }
-import ./helpers { dig }
-import ./page_helpers { open_drive }
+import ./helpers { dig, grout, toward_the_wet_fault }
+import ./page_helpers { open_drive, time_used }
 
 with test_tabs
 
@@ -55,4 +55,15 @@ test "an accelerating section holds the face after it's reinforced, and digging 
   expect tab.count(css(".dug")) == 2 and tab.texts(css(".alarm")) == ["Accelerating: S1."]
   tab.click("Diary")
   expect tab.texts(css(".records .danger")) == ["The round was begun against a hold."]
+}
+
+test "a reading falls due during a treatment, and she may treat in the hold without confirming" {
+  tab = open_drive(toward_the_wet_fault() + [grout], mountain: 3)
+  expect time_used(tab) == "37 h" and tab.count(css(".alarm")) == 0
+  tab.click("Drain the ground ahead")
+  expect time_used(tab) == "41 h" and tab.texts(css(".alarm")) == ["Reading overdue: S1."]
+  tab.click("Grout the ground ahead")
+  expect time_used(tab) == "49 h" and headline(tab) == ["Hold the face", "Read the markers"]
+  tab.click("Follow the advice")
+  expect tab.count(css(".alarm")) == 0
 }

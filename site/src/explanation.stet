@@ -3,6 +3,8 @@ import ./advice { Advice }
 import ./drive { probe_length }
 import ./logbook { Logbook, section_name }
 import ./planning
+import ./treatment { Treatment }
+import ./wording
 
 pub fn explain(advice: Advice, book: Logbook) -> Text {
   match advice.reason {
@@ -41,6 +43,21 @@ fn all_clear(book: Logbook) -> Text {
   }
 
   "No marker shows acceleration, no reading is overdue, and the probe covers the whole round."
+}
+
+// What a treatment would do, or why it can't be ordered. It speaks only of meters that were probed.
+pub fn offer(kind: Treatment, book: Logbook) -> Text {
+  meters = book.treatable(kind)
+  if not meters.is_empty() { return "Treats {wording.stretches(meters)}." }
+  in_reach = book.conditions(book.face, book.face + book.probed_reach(kind))
+  if in_reach.is_empty() { return "Nothing ahead has been probed." }
+  near = if in_reach.size < kind.reach { "the {in_reach.size} m probed" } else { "the next {kind.reach} m" }
+  match kind {
+    :drain if in_reach.any(meter => meter.is_drained) => "The water in {near} is already drained."
+    :drain => "Nothing is wet in {near}."
+    :grout if in_reach.any(meter => meter.holds_water()) => "Water would wash it out. Drain first."
+    :grout => "All of {near} is already grouted."
+  }
 }
 
 // A sentence for each kind of alarm that's holding the face.

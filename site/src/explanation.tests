@@ -1,6 +1,8 @@
 import ./advice { advise }
 import ./detours { Detour }
-import ./drive { Order }
+import ./drive { Drive, Order }
+import ./mountain { Mountain, MountainNumber }
+import ./ground { Ground }
 import ./helpers { dig, drive_after, drive_then, up_to_the_schist }
 
 fn explanation_after(orders: [Order]) -> Text? {
@@ -28,5 +30,22 @@ test "a section that's said to have too little support goes on to speed up" (det
       later = drive_then(stage, List.filled(3, Order.read_markers))
       expect later.caved_in is not none or later.book.markers[section].is_accelerating()
     }
+  }
+}
+
+test "treatments and their offers are the same, whatever lies beyond the probe" (
+  number: MountainNumber,
+  beyond: Ground,
+  orders: List<Order>,
+) {
+  var played = drive_then(Drive(Mountain(number)), [:probe]), given: List<Order> = [:probe]
+  for order in orders {
+    played.carry_out(order)
+    given.push(order)
+    var other = copy played.mountain
+    other.truth[played.book.seen.size..].fill(beyond)
+    book = drive_then(Drive(other), given).book
+    expect book == played.book
+    expect Treatment.all.all(kind => offer(kind, book) == offer(kind, played.book))
   }
 }

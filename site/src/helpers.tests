@@ -71,3 +71,7 @@ pub fn untreated_orders(until_face: Int) -> List<Order> {
 
   orders
 }
+
+// Mountain 3 has gneiss to 17 m, a wet fault to 23 m, and then schist. These orders take 29 hours,
+// and leave the face at 12 m and the probe at 20 m.
+pub fn toward_the_wet_fault() -> List<Order> { [Order.probe] + List.filled(3, dig(4, :shotcrete)) }

@@ -1,5 +1,5 @@
 import random
-import ./helpers { dig, drain, grout, untreated_save }
+import ./helpers { dig, drain, grout, toward_the_wet_fault, untreated_save }
 import ./support { Remedy, Support }
 
 test "the diary says what each job found, and leaves out an order that couldn't be done" {
@@ -17,8 +17,8 @@ test "the diary says what each job found, and leaves out an order that couldn't 
 }
 
 test "the diary says which meters were treated, and a treatment is never against a hold" {
-  rounds = [Order.probe] + List.filled(3, dig(4, :shotcrete))
-  played = replay(Saved { mountain: 3, orders: rounds + [grout, grout, drain, grout] })
+  played =
+    replay(Saved { mountain: 3, orders: toward_the_wet_fault() + [grout, grout, drain, grout] })
   expect played.diary[4..].map(entry => "{entry.hour} {entry.text}")
     == ["37 Grouted 12–17 m.", "41 Drained 17–20 m.", "49 Grouted 17–20 m."]
   expect is_on_hold(played.book()) and not played.diary.any(entry => entry.is_against_hold)

@@ -23,7 +23,7 @@ pub data Reinforcement { section: Size, remedy: Remedy, hour: Size }
 // One finished treatment. Its meters are in order, and needn't be next to each other.
 pub data TreatedGround { kind: Treatment, meters: List<Size>, finished_hour: Size }
 
-pub fn TreatedGround.has(self, kind: Treatment, meter: Int) -> Bool {
+pub fn TreatedGround.has(self, kind: Treatment, meter: Size) -> Bool {
   @kind == kind and @meters.has(meter)
 }
 
@@ -130,7 +130,7 @@ pub fn Logbook.treatable(self, kind: Treatment) -> List<Size> {
   in_reach.filter(meter => @condition(meter).can_take(kind))
 }
 
-pub fn Logbook.is_treated(self, kind: Treatment, meter: Int) -> Bool {
+pub fn Logbook.is_treated(self, kind: Treatment, meter: Size) -> Bool {
   @treatments.any(done => done.has(kind, meter))
 }
 

@@ -1,8 +1,13 @@
+.treatments { display: grid; gap: 4px }
+.offer { display: grid; grid-template-columns: 132px 1fr; align-items: center; gap: 14px }
+.offer p { font-size: 0.8rem; line-height: 1.1 }
+.offer:has(:disabled) p { color: var(--muted-foreground) }
+
 .prospect { display: grid; flex: 1; grid-template-columns: 132px 1fr; align-items: center; gap: 14px }
 .figures-ahead { display: grid; gap: 4px }
 
-/* These keep room for two lines, so that the buttons below stay where they are. */
-.expected { min-height: 2lh }
+/* These keep room for their longest words, so that the buttons below stay where they are. */
+.expected { min-height: 3lh }
 .caution { min-height: 2lh; font-size: 0.8rem }
 
 .bar { display: grid; grid-template-columns: 4.2em 1fr 1.4em; align-items: center; gap: 6px; font-size: 0.8rem }

@@ -1,12 +1,14 @@
 // The panel in which the next round's length and support are chosen.
 import icons { Icon }
-import ./condition { Condition, find_worst }
+import ./condition { find_worst }
+import ./explanation
 import ./face_view { FacePicture }
 import ./ground { longest_round }
 import ./order_button { OrderButton }
 import ./outlook { Meter }
 import ./session
 import ./support { Plan, Support }
+import ./treatment { Treatment }
 import ./wording
 
 // The load and the strength are drawn as bars, on a scale that ends here.
@@ -21,6 +23,10 @@ pub view Planner() {
       </OrderButton>
     </header>
     if session.plan is some(plan) {
+      <div class="treatments">
+        <Offer kind={:drain}><Icon name={icons.droplet_off}/></Offer>
+        <Offer kind={:grout}><Icon name={icons.syringe}/></Offer>
+      </div>
       <Prospect plan={plan}/>
       <Choices plan={plan}/>
       <OrderButton order={:advance(plan)} class="advance">
@@ -33,11 +39,21 @@ pub view Planner() {
   </section>
 }
 
+// A treatment's button, with the meters that it would treat or the reason that there are none.
+view Offer(kind: Treatment, children: view()) {
+  <div class="offer">
+    <OrderButton order={:treat(kind)} class="small" aria-describedby="offer-{kind.name}">
+      children()
+      {kind.label}
+    </OrderButton>
+    <p id="offer-{kind.name}">{explanation.offer(kind, session.book)}</p>
+  </div>
+}
+
 // What the round is likely to meet, and how its support would measure up.
 view Prospect(plan: Plan) {
   live face = session.book.face
-  live meters =
-    session.likely[@face..@face + plan.length].map(meter => Condition { ground: meter.ground })
+  live meters = session.ahead[..plan.length]
   live worst = @meters[find_worst(@meters, plan.length)]
   live unprobed = max(plan.length - session.book.probed_ahead().size, 0)
   live load = @worst.load(plan.length)
@@ -54,9 +70,9 @@ view Prospect(plan: Plan) {
       <p class="expected">
         <strong>"{wording.stretch(@face, @face + plan.length)}: "</strong>
         if @unprobed == 0 {
-          "the worst that the probe found is {@worst.ground.noun()}."
+          "the worst that the probe found is {wording.ground_now(@worst)}."
         } else if session.book.probed_ahead().has(@worst.ground) {
-          "the probe found {@worst.ground.noun()}, and the last {@unprobed} m is only inferred."
+          "the probe found {wording.ground_now(@worst)}, and the last {@unprobed} m is only inferred."
         } else {
           "{@worst.ground.noun()} is only inferred, since {@unprobed} m of the round is unprobed."
         }

@@ -1,9 +1,18 @@
 // Chooses the length and support of the next round, from the probes and from how the last sections
 // behaved.
 import ./condition { Condition, find_worst }
-import ./ground { longest_round }
+import ./ground { Ground, longest_round }
 import ./logbook { Logbook }
 import ./support { Plan, lightest_for }
+
+// The meters from the face on, as a round would meet them. `line` is the ground that's been seen,
+// and may go on with a guess at the rest.
+pub fn conditions_ahead(book: Logbook, line: [Ground]) -> List<Condition> {
+  List.filled_by(line.size - book.face, offset => {
+    meter = book.face + offset
+    if meter < book.seen.size { book.condition(meter) } else { Condition { ground: line[meter] } }
+  })
+}
 
 // Whether the whole round has been probed, and the class carries every meter of it.
 pub fn is_sound(plan: Plan, ahead: [Condition]) -> Bool {
@@ -14,12 +23,12 @@ pub fn is_sound(plan: Plan, ahead: [Condition]) -> Bool {
 // The quickest round for each meter gained, among those that loosen no rock. It's none if the probe
 // doesn't reach far enough for a full round.
 pub fn best_plan(book: Logbook) -> Plan? {
-  claim if result is some(plan) { is_sound(plan, book.conditions(book.face, book.seen.size)) }
+  claim if result is some(plan) { is_sound(plan, conditions_ahead(book, book.seen)) }
   claim if book.probed_ahead().size >= min(longest_round, book.meters_left()) > 0 {
     result is not none
   }
 
-  ahead = book.conditions(book.face, book.seen.size)
+  ahead = conditions_ahead(book, book.seen)
   if ahead.size < book.meters_left() and ahead.all(meter => meter.span() > ahead.size) {
     return none
   }

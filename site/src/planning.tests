@@ -1,6 +1,5 @@
 import ./detours { Detour }
 import ./drive { Order }
-import ./ground { Ground }
 import ./helpers { untreated_orders, dig, drive_after, meters_of, up_to_the_schist }
 
 fn plan_for(core: [Ground]) -> Plan? {

@@ -11,6 +11,7 @@ import ./history { Change, Saved }
 import ./mountain { MountainNumber }
 import ./outlook
 import ./par
+import ./planning
 import ./support { Plan, Support }
 
 const first_plan = Plan { length: 4, support: :shotcrete }
@@ -29,6 +30,7 @@ pub live par_hours = par.par_hours(@number)
 pub live diary = @replayed.diary
 pub live holds_ignored = @diary.count(entry => entry.is_against_hold)
 pub live likely = outlook.cross_section(@book, @replayed.forecast())
+pub live ahead = planning.conditions_ahead(@book, @likely.map(meter => meter.ground))
 pub live trends = @book.markers.map(creep.trend_of)
 pub live recommended = advise(@book)
 pub live is_on_hold = advice.is_on_hold(@book)

@@ -1,4 +1,5 @@
 // How the page writes times, places and orders.
+import ./condition { Condition }
 import ./drive { Order }
 import ./logbook { section_name }
 
@@ -22,6 +23,16 @@ pub fn stretches(meters: [Size]) -> Text {
   }
 
   runs.join(", ")
+}
+
+// A meter's ground as it was found, and what's been done to it since.
+pub fn ground_now(meter: Condition) -> Text {
+  meter.ground.noun() + match (meter.is_drained, meter.is_grouted) {
+    (false, false) => ""
+    (true, false) => ", now drained"
+    (false, true) => ", now grouted"
+    (true, true) => ", now drained and grouted"
+  }
 }
 
 pub fn measure(amount: F64?, unit: Str) -> Text {
