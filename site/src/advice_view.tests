@@ -28,7 +28,7 @@ test "the squeezing schist holds the face, and then gets a heavier class" {
   expect tab.texts(css(".alarm")) == ["Accelerating: S6."] and tab.texts(css(".flag")) == ["S6"]
   for _ in 0..5 { tab.click("Follow the advice") }
   expect headline(tab) == ["Clear to advance", "Advance 3 m with class IV"]
-  expect tab.has_text(css(".why"), "S7 showed that this band presses harder than it looks")
+  expect tab.has_text(css(".why"), "S7 showed that this band squeezes, which adds 8 to its load.")
   expect tab.count(css(".alarm")) == 0
 }
 

@@ -1,12 +1,20 @@
 // A meter of ground as the crew will meet it: what was found there, and what's been done to it.
 // Every load is worked out from one of these, so none can overlook a treatment.
-import ./ground { Ground, RoundLength, load_per_extra_meter, longest_round, water_load }
+import ./ground {
+  Ground, RoundLength, full_squeeze, load_per_extra_meter, longest_round, water_load,
+}
 import ./treatment { Treatment }
 
 pub const grout_relief = 10
 pub const grout_extra_span = 2
 
-pub data Condition { ground: Ground, is_drained: Bool = false, is_grouted: Bool = false }
+pub data Condition {
+  ground: Ground,
+  is_drained: Bool = false,
+  is_grouted: Bool = false,
+  // This is only for planning a round. A real wall comes under its squeeze little by little.
+  is_known_to_squeeze: Bool = false,
+}
 
 pub fn Condition.holds_water(self) -> Bool { @ground.is_wet and not @is_drained }
 
@@ -32,7 +40,8 @@ pub fn Condition.load(self, length: RoundLength) -> Int {
   loosening = max(length - @span(), 0) * load_per_extra_meter
   water = if @holds_water() { water_load } else { 0 }
   relief = if @is_grouted { grout_relief } else { 0 }
-  @ground.rock.load + loosening + water - relief
+  squeeze = if @is_known_to_squeeze { full_squeeze } else { 0 }
+  @ground.rock.load + loosening + water - relief + squeeze
 }
 
 // A round has to be supported for its worst meter. This is that meter's position in the round.

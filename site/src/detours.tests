@@ -3,6 +3,7 @@ import ./advice { advise }
 import ./drive { Drive, Order }
 import ./mountain { Mountain, MountainNumber }
 import ./support { Plan, Remedy }
+import ./treatment { Treatment }
 
 pub type Few = Int where 0 <= it <= 5
 pub type Lead = Int where 1 <= it <= 30
@@ -11,13 +12,21 @@ pub type Lead = Int where 1 <= it <= 30
 pub type Move =
   | dig(Plan)
   | probe
+  | treat(Treatment)
   | read_markers(times: Few)
   | reinforce(behind: Few, remedy: Remedy)
 
 pub type Moves = List<Move> where it.size <= 5
 
-// The detour begins with a `round` of her own, `lead` meters before the end of the schist.
-pub data Detour { mountain: MountainNumber, lead: Lead, round: Plan, moves: Moves }
+// The detour begins with a `round` of her own, `lead` meters before the end of the schist, which
+// she may probe and grout first.
+pub data Detour {
+  mountain: MountainNumber,
+  lead: Lead,
+  is_grouted: Bool,
+  round: Plan,
+  moves: Moves,
+}
 
 // This many orders give the advice time to deal with whatever the detour did.
 const advised_afterward = 20
@@ -26,7 +35,8 @@ const advised_afterward = 20
 pub fn Detour.stages(self) -> List<Drive> {
   var played = Drive(Mountain(@mountain)), stages = List<Drive>()
   advise_up_to(edit played, played.mountain.squeezing.to - @lead)
-  for move in [Move.dig(@round)] + @moves {
+  first: List<Move> = if @is_grouted { [:probe, :treat(:grout)] } else { [] }
+  for move in first + [Move.dig(@round)] + @moves {
     for order in move.orders(played.book.sections.size) {
       played.carry_out(order)
       stages.push(played)
@@ -45,6 +55,7 @@ fn Move.orders(self, sections: Size) -> List<Order> {
   match self {
     :dig(plan) => [:advance(plan)]
     :probe => [:probe]
+    :treat(kind) => [:treat(kind)]
     :read_markers(times) => List.filled(times, Order.read_markers)
     :reinforce(behind, remedy) => [:reinforce(max(sections - 1 - behind, 0), remedy)]
   }

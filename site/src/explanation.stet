@@ -1,6 +1,7 @@
 // Puts the reasons for the advice into words.
 import ./advice { Advice }
 import ./drive { probe_length }
+import ./ground { full_squeeze }
 import ./logbook { Logbook, section_name }
 import ./planning
 import ./treatment { Treatment }
@@ -38,11 +39,13 @@ fn concern(section: Size, book: Logbook) -> Text {
 }
 
 fn all_clear(book: Logbook) -> Text {
-  if planning.squeezed_section(book) is some(section) {
-    return "{section_name(section)} showed that this band presses harder than it looks, so go a class heavier."
-  }
+  if planning.squeezed_section(book, book.seen) is some(section) { return known_squeeze(section) }
 
   "No marker shows acceleration, no reading is overdue, and the probe covers the whole round."
+}
+
+pub fn known_squeeze(section: Size) -> Text {
+  "{section_name(section)} showed that this band squeezes, which adds {full_squeeze} to its load."
 }
 
 // What a treatment would do, or why it can't be ordered. It speaks only of meters that were probed.
@@ -51,7 +54,12 @@ pub fn offer(kind: Treatment, book: Logbook) -> Text {
   if not meters.is_empty() { return "Treats {wording.stretches(meters)}." }
   in_reach = book.conditions(book.face, book.face + book.probed_reach(kind))
   if in_reach.is_empty() { return "Nothing ahead has been probed." }
-  near = if in_reach.size < kind.reach { "the {in_reach.size} m probed" } else { "the next {kind.reach} m" }
+  near = if in_reach.size < kind.reach {
+    "the {in_reach.size} m probed"
+  } else {
+    "the next {kind.reach} m"
+  }
+
   match kind {
     :drain if in_reach.any(meter => meter.is_drained) => "The water in {near} is already drained."
     :drain => "Nothing is wet in {near}."

@@ -3,7 +3,7 @@ import ./detours { Detour }
 import ./drive { Drive, Order }
 import ./mountain { Mountain, MountainNumber }
 import ./ground { Ground }
-import ./helpers { dig, drive_after, drive_then, up_to_the_schist }
+import ./helpers { dig, drain, drive_after, drive_on, meters, drive_then, up_to_the_schist }
 
 fn explanation_after(orders: [Order]) -> Text? {
   book = drive_after(orders).book
@@ -19,6 +19,20 @@ test "it says whether a new section is watched for its support or for its rock" 
 test "a section that has been given enough isn't said to have too little support" {
   ringed = [dig(4, :spot_bolts), :reinforce(0, :closed_ring)]
   expect explanation_after(ringed)?.contains("has less support") == false
+}
+
+test "schist that was found wet isn't suspected of squeezing once it's drained" {
+  to_the_schist = List.filled(3, dig(6, :spot_bolts)) + [:read_markers, dig(3, :spot_bolts)]
+  var played = drive_on(34, to_the_schist + [:probe, drain, :read_markers])
+  expect played.book.hour == 40 and played.book.treatments[0].meters == meters(21, 33)
+  expect planning.conditions_ahead(played.book, played.book.seen)[0].load(3) == 30
+  for order in [dig(3, :girders)] + List.filled(12, Order.read_markers) {
+    played.carry_out(order)
+    words = explain(advise(played.book) else panic("the tunnel is finished"), played.book)
+    expect not words.contains("squeezes") and not words.contains("less support")
+  }
+
+  expect played.book.hour == 74 and not played.book.markers[4].has_accelerated()
 }
 
 test "a section that's said to have too little support goes on to speed up" (detour: Detour) {

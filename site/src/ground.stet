@@ -51,3 +51,7 @@ pub fn bands_of(meters: [Ground]) -> List<Band> {
 
   bands
 }
+
+pub fn band_at(meters: [Ground], meter: Size) -> Band {
+  bands_of(meters).first_where(band => band.has(meter)) else panic("every meter is in a band")
+}

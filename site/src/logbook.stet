@@ -1,7 +1,7 @@
 // The site's record: everything that the geologist has done and seen, and nothing that's still
 // hidden in the mountain. The advice and her drawing are worked out from this.
 import ./condition { Condition, find_worst }
-import ./ground { Band, Ground, RoundLength, bands_of, tunnel_length }
+import ./ground { Band, Ground, RoundLength, band_at, tunnel_length }
 import ./marker { Marker, Reading }
 import ./support { Remedy, Support }
 import ./treatment { Treatment }
@@ -160,11 +160,7 @@ pub fn Logbook.load(self, section: Section) -> Int {
 }
 
 // A round may cross a contact. Its walls then move with the band that has its worst ground.
-pub fn Logbook.worst_band(self, section: Section) -> Band {
-  worst = @worst_meter(section)
-  bands_of(@seen).first_where(band => band.has(worst))
-    else panic("a section's ground has been seen")
-}
+pub fn Logbook.worst_band(self, section: Section) -> Band { band_at(@seen, @worst_meter(section)) }
 
 pub fn Logbook.reinforcements_of(self, section: Size) -> List<Reinforcement> {
   @reinforcements.filter(added => added.section == section)

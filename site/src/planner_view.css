@@ -9,6 +9,7 @@
 /* These keep room for their longest words, so that the buttons below stay where they are. */
 .expected { min-height: 3lh }
 .caution { min-height: 2lh; font-size: 0.8rem }
+.squeeze { font-size: 0.8rem }
 
 .bar { display: grid; grid-template-columns: 4.2em 1fr 1.4em; align-items: center; gap: 6px; font-size: 0.8rem }
 .track { height: 10px; border-radius: 5px; background: var(--secondary) }

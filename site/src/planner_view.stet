@@ -28,6 +28,9 @@ pub view Planner() {
         <Offer kind={:grout}><Icon name={icons.syringe}/></Offer>
       </div>
       <Prospect plan={plan}/>
+      if session.squeezed_section is some(section) {
+        <p class="squeeze warning">{explanation.known_squeeze(section)}</p>
+      }
       <Choices plan={plan}/>
       <OrderButton order={:advance(plan)} class="advance">
         <Icon name={icons.pickaxe}/>
@@ -57,6 +60,7 @@ view Prospect(plan: Plan) {
   live worst = @meters[find_worst(@meters, plan.length)]
   live unprobed = max(plan.length - session.book.probed_ahead().size, 0)
   live load = @worst.load(plan.length)
+  live loosened = @meters.filter(meter => meter.span() < plan.length)
 
   <div class="prospect">
     <FacePicture
@@ -85,8 +89,9 @@ view Prospect(plan: Plan) {
       <Bar label="Strength" points={plan.support.strength} data-support={plan.support}/>
       <p class="caution danger">
         if @load > plan.support.strength { "Too light for this load. " }
-        if plan.length > @worst.span() {
-          <span class="warning">"Over {@worst.span()} m loosens {@worst.ground.rock.noun}."</span>
+        if not @loosened.is_empty() {
+          loosest = @loosened[find_worst(@loosened, plan.length)]
+          <span class="warning">"Over {loosest.span()} m loosens {loosest.ground.rock.noun}."</span>
         }
       </p>
     </div>

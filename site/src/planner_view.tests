@@ -1,6 +1,6 @@
 import test_tabs { BrowserTab, css, open_tab }
 import ./drive { Order }
-import ./helpers { dig, drain, grout, toward_the_wet_fault }
+import ./helpers { dig, drain, grout, toward_the_wet_fault, untreated_orders, up_to_the_schist }
 import ./page_helpers { open_drive, time_used }
 
 with test_tabs
@@ -128,4 +128,35 @@ test "the rest of the fault is treated once it's probed, and a long round still 
   expect load_for(tab, 4) == "30" and tab.count(css(".caution .warning")) == 0
   expect load_for(tab, 6) == "36"
   expect tab.texts(css(".caution .warning")) == ["Over 4 m loosens fault gouge."]
+}
+
+test "grouted schist still squeezes, and once a section has shown it, the load says so" {
+  set_time_limit(120s)
+  reading = [Order.read_markers]
+  to_the_schist =
+    List.filled(3, dig(4, :shotcrete)) + reading + [dig(4, :shotcrete), dig(3, :shotcrete)]
+  tab = open_drive(to_the_schist + reading + [:probe, grout] + reading)
+  expect time_used(tab) == "58 h" and load_for(tab, 4) == "20"
+  tab.click("Advance 4 m with class II")
+  for _ in 0..5 { tab.click("Read the markers") }
+  expect time_used(tab) == "76 h" and tab.texts(css(".flag")) == ["S6"]
+  expect tab.texts(css(".creep dd"))[0] == "6.0 mm" and tab.count(css(".alarm")) == 0
+  tab.click("Read the markers")
+  expect tab.texts(css(".creep dd"))[0] == "7.0 mm"
+  expect tab.texts(css(".alarm")) == ["Accelerating: S6."]
+  expect load_for(tab, 4) == "20" and tab.count(css(".squeeze")) == 0
+  tab.click("Long bolts for S6")
+  expect load_for(tab, 4) == "28" and tab.texts(css(".caution")) == ["Too light for this load."]
+  expect tab.texts(css(".squeeze"))
+    == ["S6 showed that this band squeezes, which adds 8 to its load."]
+  expect load_for(tab, 5) == "44"
+}
+
+test "a known squeeze counts as far as its band is drawn, probed or not, and no farther" {
+  set_time_limit(120s)
+  shown = [dig(3, :girders)] + List.filled(6, Order.read_markers) + [:reinforce(5, :long_bolts)]
+  unprobed = open_drive(up_to_the_schist() + shown)
+  expect load_for(unprobed, 3) == "38" and unprobed.count(css(".face .hatching")) == 1
+  in_granite = open_drive(untreated_orders(40))
+  expect load_for(in_granite, 3) == "16" and in_granite.count(css(".squeeze")) == 0
 }

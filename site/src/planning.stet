@@ -1,16 +1,23 @@
 // Chooses the length and support of the next round, from the probes and from how the last sections
 // behaved.
 import ./condition { Condition, find_worst }
-import ./ground { Ground, longest_round }
+import ./ground { Ground, band_at, longest_round }
 import ./logbook { Logbook }
 import ./support { Plan, lightest_for }
 
 // The meters from the face on, as a round would meet them. `line` is the ground that's been seen,
 // and may go on with a guess at the rest.
 pub fn conditions_ahead(book: Logbook, line: [Ground]) -> List<Condition> {
+  squeezing = squeezed_section(book, line).map(_ => band_at(line, book.face))
   List.filled_by(line.size - book.face, offset => {
     meter = book.face + offset
-    if meter < book.seen.size { book.condition(meter) } else { Condition { ground: line[meter] } }
+    found = if meter < book.seen.size {
+      book.condition(meter)
+    } else {
+      Condition { ground: line[meter] }
+    }
+
+    Condition { ..found, is_known_to_squeeze: squeezing is some(band) and band.has(meter) }
   })
 }
 
@@ -33,12 +40,12 @@ pub fn best_plan(book: Logbook) -> Plan? {
     return none
   }
 
-  plans = careful_plans(ahead, least_strength(book)).filter(plan => is_sound(plan, ahead))
+  plans = careful_plans(ahead).filter(plan => is_sound(plan, ahead))
   plans.min_by(plan => plan.hours() * 60 / plan.length)
 }
 
 // The longest come first, so that they win a tie.
-fn careful_plans(ahead: [Condition], least_strength: Int) -> List<Plan> {
+fn careful_plans(ahead: [Condition]) -> List<Plan> {
   // A single meter of any ground can be dug soundly.
   claim ahead.is_empty() or (result.last() is some(shortest) and is_sound(shortest, ahead))
 
@@ -47,22 +54,17 @@ fn careful_plans(ahead: [Condition], least_strength: Int) -> List<Plan> {
     round = ahead[..length]
     if round.any(meter => meter.span() < length) { continue }
     load = round[find_worst(round, length)].load(length)
-    plans.push(Plan { length, support: lightest_for(max(load, least_strength)) })
+    plans.push(Plan { length, support: lightest_for(load) })
   }
 
   plans
 }
 
-fn least_strength(book: Logbook) -> Int {
-  squeezed = squeezed_section(book) else return 0
-  book.sections[squeezed].support.strength + 1
-}
-
 // A section in the same band as the face that had to be reinforced, though its class should have
 // been enough. It shows that this band presses harder than it looks.
-pub fn squeezed_section(book: Logbook) -> Size? {
+pub fn squeezed_section(book: Logbook, line: [Ground]) -> Size? {
   book.reinforcements.map(added => added.section).last_where(index => {
-    book.worst_band(book.sections[index]).has(book.face)
+    band_at(line, book.worst_meter(book.sections[index])).has(book.face)
       and not is_too_light(book, index)
       and book.markers[index].has_accelerated()
   })

@@ -1,6 +1,6 @@
 import ./detours { Detour }
 import ./drive { Order }
-import ./helpers { untreated_orders, dig, drive_after, meters_of, up_to_the_schist }
+import ./helpers { untreated_orders, dig, drive_after, grout, meters_of, up_to_the_schist }
 
 fn plan_for(core: [Ground]) -> Plan? {
   var book = Logbook()
@@ -36,6 +36,13 @@ test "a squeezed section raises the class for the rest of its band, but a precau
     == :arches
 }
 
+test "grouted rock gets longer, lighter rounds, but a known squeeze still counts" {
+  grouted = up_to_the_schist() + [:probe, grout]
+  expect best_plan(drive_after(grouted).book) == Plan { length: 5, support: :shotcrete }
+  shown = [dig(4, :shotcrete)] + List.filled(6, Order.read_markers) + [:reinforce(5, :long_bolts)]
+  expect best_plan(drive_after(grouted + shown).book) == Plan { length: 4, support: :girders }
+}
+
 test "a squeezed round that ends in granite doesn't raise the class for the granite" {
   across = untreated_orders(37) + [dig(3, :girders), :probe] + List.filled(5, Order.read_markers)
   book = drive_after(across + [:reinforce(11, :long_bolts)]).book
@@ -46,6 +53,10 @@ test "a squeezed round that ends in granite doesn't raise the class for the gran
 test "a band is said to squeeze only if it does" (detour: Detour) {
   set_time_limit(120s)
   for stage in detour.stages() {
-    expect squeezed_section(stage.book) is none or stage.mountain.squeezing.has(stage.book.face)
+    expect squeezed_section(stage.book, stage.book.seen) is none
+      or stage.mountain.squeezing.has(stage.book.face)
+    for offset, meter in conditions_ahead(stage.book, stage.book.seen) {
+      expect not meter.is_known_to_squeeze or stage.mountain.squeezing.has(stage.book.face + offset)
+    }
   }
 }

@@ -30,11 +30,14 @@ pub live par_hours = par.par_hours(@number)
 pub live diary = @replayed.diary
 pub live holds_ignored = @diary.count(entry => entry.is_against_hold)
 pub live likely = outlook.cross_section(@book, @replayed.forecast())
-pub live ahead = planning.conditions_ahead(@book, @likely.map(meter => meter.ground))
+pub live ahead = planning.conditions_ahead(@book, @likely_ground)
+pub live squeezed_section = planning.squeezed_section(@book, @likely_ground)
 pub live trends = @book.markers.map(creep.trend_of)
 pub live recommended = advise(@book)
 pub live is_on_hold = advice.is_on_hold(@book)
 pub live revealed = @replayed.revealed()
+
+live likely_ground = @likely.map(meter => meter.ground)
 
 // The section whose chart is shown.
 pub live selected = @chosen_section else @troubled else @most_telling
