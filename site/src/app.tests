@@ -13,6 +13,20 @@ test "each key gives its order, but not while the guide is open" {
   expect tab.texts(css("header .figures dd"))[..3] == ["8 of 120 m", "Day 2, 05:00", "23 h"]
 }
 
+test "the field guide gives the treatments' numbers and keys" {
+  tab = open_tab("/")
+  tab.click("Field guide")
+  for words in [
+    "A drain takes 4 h",
+    "the next 12 m",
+    "Grout takes 8 h",
+    "the load by 10",
+    "Grout the ground ahead",
+  ] {
+    expect tab.has_text(css("dialog"), words)
+  }
+}
+
 test "a key gets past neither a hold nor the end of the drive" {
   tab = open_drive(List.filled(5, dig(4, :shotcrete)))
   tab.press("a")

@@ -78,6 +78,7 @@ view Tally() {
     <div><dt>"Rounds"</dt><dd>"{session.book.sections.size}"</dd></div>
     <div><dt>"Probes"</dt><dd>"{session.book.holes.size}"</dd></div>
     <div><dt>"Reinforcements"</dt><dd>"{session.book.reinforcements.size}"</dd></div>
+    <div><dt>"Treatments"</dt><dd>"{session.book.treatments.size}"</dd></div>
     <div>
       <dt>"Holds ignored"</dt><dd>"{session.holds_ignored}"</dd>
     </div>

@@ -1,6 +1,8 @@
 import test_tabs { css, open_tab, wait }
 import ./drive { Order }
-import ./helpers { untreated_orders, dig, up_to_the_schist }
+import ./helpers {
+  untreated_orders, dig, drain, grout, toward_the_wet_fault, untreated_save, up_to_the_schist,
+}
 import ./page_helpers { open_drive }
 
 with test_tabs
@@ -16,7 +18,7 @@ test "the last round is cut short, and the truth waits until it's seen to settle
 
   // The advice would have had one more reading, before the last round.
   expect tab.texts(css(".verdict p")) == ["It took 449 h, which is 2 h under par."]
-  expect tab.texts(css(".debrief dd")) == ["35", "7", "2", "0"]
+  expect tab.texts(css(".debrief dd")) == ["35", "7", "2", "0", "0"]
   expect tab.texts(css(".truth text"))
     == ["Gneiss", "Squeezing schist", "Granite", "Schist", "Fault", "Granite", "Fault", "Gneiss"]
   expect tab.count(css(".truth .water")) == 4
@@ -27,12 +29,34 @@ test "the last round is cut short, and the truth waits until it's seen to settle
   expect tab.is_disabled("Read the markers") and not tab.is_visible("Follow the advice")
 }
 
+test "a drive that was saved before there were treatments opens as it ended" {
+  set_time_limit(120s)
+  tab = open_tab("/")
+  tab.store(:local, "drive", untreated_save)
+  tab.reload()
+  expect tab.texts(css(".verdict h3")) == ["Breakthrough, and every section is settling"]
+  expect tab.has_text(css(".verdict p"), "It took 451 h")
+  expect tab.texts(css(".debrief dd")) == ["35", "7", "2", "0", "0"]
+}
+
+test "treatments are tallied on their own, even in a hold, and the true rock keeps its water" {
+  set_time_limit(120s)
+  tab = open_drive(toward_the_wet_fault() + [grout, drain, grout], mountain: 3)
+  tab.click("New drive")
+  tab.click("stop and see the true rock")
+  expect tab.texts(css(".debrief dt"))
+    == ["Rounds", "Probes", "Reinforcements", "Treatments", "Holds ignored"]
+  expect tab.texts(css(".debrief dd")) == ["3", "1", "0", "3", "0"]
+  expect tab.count(css(".true-band:nth-child(2) .water")) == 1
+  expect tab.count(css(".seen [data-rock=fault] .water")) == 3
+}
+
 test "a cave-in ends the drive, and her own section stays hatched" {
   set_time_limit(120s)
   tab = open_drive(up_to_the_schist() + [dig(6, :spot_bolts)] + List.filled(3, dig(6, :arches)))
   expect tab.texts(css(".verdict h3")) == ["S6 caved in"] and tab.texts(css(".flag")) == ["S6"]
   expect tab.count(css("[data-support=spot_bolts] .rubble")) == 1
-  expect tab.texts(css(".debrief dd")) == ["8", "0", "0", "4"]
+  expect tab.texts(css(".debrief dd")) == ["8", "0", "0", "0", "4"]
   expect tab.has_text(css(".secrets"), "the fault at 100–105 m. The schist at 19–39 m squeezes")
   expect tab.count(css("[aria-label=Forecast] .hatching")) == 7
   expect tab.count(css("[aria-label=Truth] .grain")) == 8

@@ -1,12 +1,16 @@
 // The field guide, which explains the job.
 import widgets/dialog
 import widgets/shortcuts
+import ./condition { grout_extra_span, grout_relief }
 import ./creep { collapse_millimeters }
 import ./drive { probe_reach }
-import ./ground { Rock, full_squeeze, load_per_extra_meter, tunnel_length, water_load }
+import ./ground {
+  Rock, full_squeeze, load_per_extra_meter, longest_round, tunnel_length, water_load,
+}
 import ./keys
 import ./marker { reading_interval }
 import ./support { Support }
+import ./treatment { Treatment }
 
 pub view FieldGuide(on.close) {
   <dialog.Dialog aria-label="Field guide" class="guide" on.close={on.close()}>
@@ -27,6 +31,10 @@ pub view FieldGuide(on.close) {
         "Water adds {water_load} to a rock's load, and each meter past its longest round adds {load_per_extra_meter}."
       </p>
       <Numbers/>
+      <p>
+        <strong>"Treat what you've probed. "</strong>
+        "A drain takes {Treatment.drain.hours} h, and takes the water's load off the next {Treatment.drain.reach} m. Grout takes {Treatment.grout.hours} h. In the next {Treatment.grout.reach} m, it lowers the load by {grout_relief} and adds {grout_extra_span} m to the longest round, up to {longest_round} m. It skips wet meters until they're drained, and doesn't stop a squeeze. Both last, and you may order them during a hold."
+      </p>
       <p>
         <strong>"Watch behind. "</strong>
         "Walls that are held slow down. Some dry schist squeezes, which slowly adds {full_squeeze} to its load, and only the markers will tell you. Reinforce a section that speeds up, since it caves in at {collapse_millimeters.to_fixed(0)} mm. The face is on hold while one is accelerating, or hasn't been read for over {reading_interval} hours."

@@ -109,6 +109,8 @@ pub fn Logbook.record_reinforcement(edit self, section: Size, remedy: Remedy) {
 }
 
 pub fn Logbook.record_treatment(edit self, kind: Treatment) {
+  require not @treatable(kind).is_empty()
+
   @treatments.push(TreatedGround { kind, meters: @treatable(kind), finished_hour: @hour })
 }
 

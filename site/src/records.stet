@@ -3,6 +3,7 @@ import fields { Fields }
 import ./creep { Trend }
 import ./logbook { Logbook }
 import ./support { Support }
+import ./wording { stretches }
 
 pub data MarkerRow {
   section: Size,
@@ -82,5 +83,26 @@ pub fn reinforcement_rows(book: Logbook) -> List<ReinforcementRow> {
       remedy: added.remedy.label,
       hour: added.hour,
     }
+  })
+}
+
+pub data TreatmentRow { kind: Text, from: Size, meters: Text, hour: Int }
+pub TreatmentRow is Fields
+
+pub fn treatment_rows(book: Logbook) -> List<TreatmentRow> {
+  // The table has each treatment once, with its own kind, meters and hour.
+  claim result.size == book.treatments.size
+  claim every index, done in book.treatments {
+    row = result[index]
+    row.kind == done.kind.label
+      and row.meters == stretches(done.meters)
+      and row.hour == done.finished_hour
+  }
+
+  book.treatments.map(done => TreatmentRow {
+    kind: done.kind.label,
+    from: done.meters[0],
+    meters: stretches(done.meters),
+    hour: done.finished_hour,
   })
 }

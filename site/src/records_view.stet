@@ -13,6 +13,7 @@ table Record    | label: Str {
   markers       | "Markers"
   support       | "Initial support"
   reinforcement | "Later reinforcement"
+  treatment     | "Ground treatment"
   diary         | "Diary"
 }
 
@@ -22,6 +23,7 @@ pub view Records() {
   <section class="panel records" aria-label="Logbook">
     <tabs.Tabs
       id="records"
+      class="lists"
       aria-label="Logbook"
       items={Record.all}
       selected={@shown}
@@ -34,6 +36,7 @@ pub view Records() {
         :markers => <Markers/>
         :support => <InitialSupport/>
         :reinforcement => <LaterReinforcement/>
+        :treatment => <GroundTreatment/>
         :diary => <Diary/>
       }
     </tabs.Panel>
@@ -124,6 +127,30 @@ view LaterReinforcement() {
       match field {
         "section" => <SectionLink section={row.section}/>
         "from" => "{wording.stretch(row.from, row.to)}"
+        "hour" => "{wording.clock(row.hour)}"
+        else => "{@table.cell_text(row, field)}"
+      }
+    }
+  </Table>
+}
+
+view GroundTreatment() {
+  live columns = [
+    column("kind", "Treatment"),
+    column("from", "Meters", cell_class: "wrap"),
+    column("hour", "Finished"),
+  ]
+  live table = data_table.table(
+    records.treatment_rows(session.book),
+    row => "{row.hour}",
+    @columns,
+    is_paged: false,
+  )
+
+  <Table table={@table} label="Ground treatment" class="record" empty="No ground has been treated.">
+    view cell(row, field) {
+      match field {
+        "from" => "{row.meters}"
         "hour" => "{wording.clock(row.hour)}"
         else => "{@table.cell_text(row, field)}"
       }

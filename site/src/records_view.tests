@@ -1,5 +1,5 @@
 import test_tabs { BrowserTab, css }
-import ./helpers { dig }
+import ./helpers { dig, drain, grout, toward_the_wet_fault }
 import ./page_helpers { open_drive }
 import ./support { Support }
 
@@ -40,6 +40,55 @@ test "each reinforcement keeps its own row, whatever is ordered after it" {
   for button in ["Read the markers", "Advance 3 m with class IV", "Drill a probe"] {
     tab.click(button)
     expect rows(tab, 4) == listed
+  }
+}
+
+test "each treatment has a row in its own list and in no other, before and after a reload" {
+  set_time_limit(120s)
+  tab = open_drive(toward_the_wet_fault() + [:read_markers], mountain: 3)
+  tab.click("Ground treatment")
+  expect tab.is_visible("No ground has been treated.")
+  for key in ["g", "d", "g"] { tab.press(key) }
+  for _ in 0..2 {
+    tab.click("Ground treatment")
+    expect rows(tab, 3) == [
+      "Grout | 12–17 m | Day 2, 21:00",
+      "Drain | 17–20 m | Day 3, 01:00",
+      "Grout | 17–20 m | Day 3, 09:00",
+    ]
+    tab.click("Initial support")
+    expect rows(tab, 5).size == 3
+    tab.click("Later reinforcement")
+    expect tab.is_visible("No section has been reinforced.")
+    tab.reload()
+  }
+}
+
+test "grout on both sides of a wet fault is listed as two stretches" {
+  tab = open_drive(List.filled(4, dig(4, :shotcrete)) + [:probe, grout], mountain: 3)
+  tab.click("Ground treatment")
+  expect rows(tab, 3) == ["Grout | 16–17 m, 23–24 m | Day 3, 03:00"]
+}
+
+test "a drained section is listed with its own class, in the ground as it was found" {
+  to_the_schist = List.filled(3, dig(6, :spot_bolts)) + [:read_markers, dig(3, :spot_bolts)]
+  tab = open_drive(to_the_schist + [:probe, drain, :read_markers], mountain: 34)
+  tab.click("Class III, Girders")
+  expect tab.texts(css(".bar b")) == ["30", "34"]
+  tab.click("Advance 3 m with class III")
+  tab.click("Initial support")
+  expect rows(tab, 5).last() == "S5 | 21–24 m | III Girders | wet schist | Day 3, 08:00"
+}
+
+test "every list's tab can be read in full on a phone" {
+  tab = open_drive([])
+  tab.resize(390, 800)
+  (row, each_tab) = (css("[role=tablist]"), css("[role=tab]"))
+  room = tab.bounding_box(row)
+  expect tab.texts(each_tab).size == 5 and not tab.overflows_horizontally(row)
+  for index, box in tab.bounding_boxes(each_tab) {
+    expect box.x >= room.x and box.x + box.width <= min(room.x + room.width, 390.0)
+    expect not tab.overflows_horizontally(css("[role=tab]:nth-child({index + 1})"))
   }
 }
 
