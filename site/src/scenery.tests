@@ -1,7 +1,8 @@
 // Looks for the hatching in the pixels that Chromium draws, where the pattern, the style sheets and
 // the order of the layers all count. These tests only run with --scripts.
 import test_tabs { BoundingBox, BrowserTab, css }
-import ./helpers { untreated_orders, dig }
+import ./drive { Order }
+import ./helpers { dig, drain, grout, toward_the_wet_fault, untreated_orders }
 import ./page_helpers { open_drive }
 import ./scene { axis, x_of }
 
@@ -31,10 +32,10 @@ fn stripe_contrast(rows: [List<Int>], step: Size) -> Int {
   contrasts.sorted()[contrasts.size / 2].abs()
 }
 
+fn pixel_at(place: F64) -> Int { place.round().to_int() else panic("no such pixel") }
+
 fn look_of(screenshot: Str, box: BoundingBox) -> Look {
-  edges = [box.x, box.y, box.x + box.width, box.y + box.height].map(
-    edge => edge.round().to_int() else panic("no such pixel")
-  )
+  edges = [box.x, box.y, box.x + box.width, box.y + box.height].map(pixel_at)
   rows = Screenshots.brightness(screenshot, edges[0], edges[1], edges[2], edges[3])
 
   // The stripes are closer together in a narrow window.
@@ -139,4 +140,28 @@ test "at the end, the forecast and what she knew are still hatched, and the trut
   expect looks_in(tab, "truth", "[aria-label=Truth]") == List.filled(8, Look.plain)
   tab.click("What you knew")
   expect Picture(tab, "knew").unhatched_meters(4, 120, on_the_axis) == []
+}
+
+// How much brighter the middle of a box is in one screenshot than in another.
+fn brightening(before: Str, after: Str, box: BoundingBox) -> Int {
+  (x, y) = (pixel_at(box.x + box.width / 2.0), pixel_at(box.y + box.height / 2.0))
+  Screenshots.brightness(after, x, y, x + 1, y + 1)[0][0]
+    - Screenshots.brightness(before, x, y, x + 1, y + 1)[0][0]
+}
+
+test "every treatment's mark stands out, dug or not, and the rock past the probe stays hatched" {
+  set_time_limit(120s)
+  is_dark = each(false, true)
+  (plain, treated) = ("untreated-dark-{is_dark}", "treated-dark-{is_dark}")
+  round = [Order.read_markers, dig(6, :arches)]
+  var tab = open_drive(toward_the_wet_fault() + round, mountain: 3)
+  tab.set_dark_mode(is_dark)
+  tab.screenshot(plain)
+  tab = open_drive(toward_the_wet_fault() + [drain, grout] + round, mountain: 3)
+  tab.set_dark_mode(is_dark)
+  picture = Picture(tab, treated)
+  marks = tab.bounding_boxes(css(".treated .treatment"))
+  expect marks.size == 11 and marks.all(box => brightening(plain, treated, box).abs() >= 60)
+  expect picture.unhatched_meters(20, 40, on_the_axis) == []
+  expect picture.unhatched_meters(20, 40, in_the_floor) == []
 }

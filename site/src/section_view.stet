@@ -7,8 +7,10 @@ import ./rock_patch { RockPatch }
 import ./scene { x_of }
 import ./scenery
 import ./session
+import ./support { Remedy }
+import ./treatment { Treatment }
 import ./truth_view { TrueRock }
-import ./tunnel_view { Lamp, Tunnel }
+import ./tunnel_view { Lamp, RemedySample, Tunnel }
 
 const core_radius = 8
 const phone_zoom = 3.0
@@ -55,6 +57,7 @@ view Drawing(shows_truth: Bool) {
         <scenery.Snow skyline={@skyline}/>
         <SeenRock/>
         <Tunnel/>
+        <TreatedMeters/>
         <Scale/>
       </svg>
     </Zoomable>
@@ -119,6 +122,31 @@ view SeenRock() {
   />
 }
 
+// Each kind of treatment has a row of marks, which hangs below the core or the tunnel's walls.
+view TreatedMeters() {
+  <g class="treated">
+    for done in session.book.treatments key done.finished_hour {
+      for meter in done.meters {
+        depth = if meter < session.book.face { scene.exposed_depth } else { core_radius }
+        y = scene.axis + depth + 5 + Int(done.kind) * scene.pixels_per_meter
+        <g transform="translate({scene.middle_of(meter, meter + 1)} {y})">
+          <TreatmentMark kind={done.kind}/>
+        </g>
+      }
+    }
+  </g>
+}
+
+// Each treatment has a sign as well as a color.
+table sign(kind: Treatment) -> Str {
+  :drain => "M -4.5 -3.5 H 4.5 V -1 H 2 V 4 H -2 V -1 H -4.5 z"
+  :grout => "M 0 -4.5 L 4.5 0 L 0 4.5 L -4.5 0 z"
+}
+
+view TreatmentMark(kind: Treatment) {
+  <path class="treatment" data-treatment={kind} d={sign(kind)}/>
+}
+
 view Scale() {
   for meter in 0..=tunnel_length by 10 {
     <path class="tick" d="M {x_of(meter)} {scene.base} v 5"/>
@@ -139,6 +167,19 @@ view Legend() {
       meter={Meter { ground: Ground { rock: :schist }, evidence: :inferred }}
       label="Hatched rock is inferred"
     />
+    for kind in Treatment.all {
+      <li>
+        <svg viewBox="-14 -6 28 12" aria-hidden="true">
+          for x in [-9, 0, 9] {
+            <g transform="translate({x} 0)"><TreatmentMark kind={kind}/></g>
+          }
+        </svg>
+        {kind.done}
+      </li>
+    }
+    for remedy in Remedy.all {
+      <li class="tall"><RemedySample remedy={remedy}/>{remedy.label}</li>
+    }
     for trend in Trend.all {
       <li>
         <svg viewBox="-7 -7 14 14" aria-hidden="true"><Lamp trend={trend}/></svg>{trend.label}

@@ -77,6 +77,23 @@ fn remedy_path(remedy: Remedy, section: Section) -> Text {
   }
 }
 
+// A short section with just this remedy, for the legend.
+pub view RemedySample(remedy: Remedy) {
+  live section = Section { from: 0, length: 4, support: :shotcrete, finished_hour: 0 }
+  live width = @section.length * scene.pixels_per_meter
+
+  <svg viewBox="{x_of(0) - 2} {scene.roof - 14} {@width + 4} 56" aria-hidden="true">
+    <rect
+      class="sample-bore"
+      x={x_of(0)}
+      y={scene.roof}
+      width={@width}
+      height={scene.floor - scene.roof}
+    />
+    <path class="sample" data-remedy={remedy} d={remedy_path(remedy, @section)}/>
+  </svg>
+}
+
 // Each trend has a sign as well as a color.
 table sign(trend: Trend) -> Str {
   :accelerating => "M 0 -6 L 5.5 4 H -5.5 z"
