@@ -7,6 +7,7 @@ import ./marker { shows_acceleration }
 import ./planning
 import ./reinforcing { next_remedy }
 import ./squeeze
+import ./treating { Saving, best_saving }
 
 // A new marker in weak rock is read this often, until its trend is known.
 const watching_hours = 8
@@ -22,6 +23,7 @@ pub type Reason =
   | may_be_squeezing(Size)
   | falling_due(Size)
   | unprobed
+  | worth_treating(Saving)
   | all_clear
 
 // The section that has gone wrong, or may have, if the advice is about one.
@@ -58,8 +60,8 @@ pub spec fn is_fit_to_hand_over(book: Logbook) -> Bool {
 // There's no advice once the tunnel is through and every section is settling.
 pub fn advise(book: Logbook) -> Advice? {
   // Advancing is never recommended while a section is accelerating or its reading is overdue, and
-  // nor is the tunnel called finished.
-  claim if result is none or result?.order is some(:advance(_)) {
+  // nor is a treatment, and nor is the tunnel called finished.
+  claim if result is none or result?.order is some(:advance(_) | :treat(_)) {
     every marker in book.markers {
       not shows_acceleration(marker.readings) and book.hour - marker.latest().hour <= 24
     }
@@ -90,6 +92,10 @@ fn read_because(reason: Reason) -> Advice { Advice { order: :read_markers, reaso
 
 fn move_on(book: Logbook) -> Advice {
   plan = planning.best_plan(book) else return Advice { order: :probe, reason: :unprobed }
+  if best_saving(book) is some(saving) {
+    return Advice { order: :treat(saving.kind), reason: :worth_treating(saving) }
+  }
+
   Advice { order: :advance(plan), reason: :all_clear }
 }
 
@@ -97,7 +103,7 @@ fn move_on(book: Logbook) -> Advice {
 fn answer_hold(book: Logbook) -> Advice? {
   claim (result is not none) == is_on_hold(book)
   claim if result is some(given) {
-    given.order is not :advance(_) and given.order.is_possible(book)
+    (given.order is :read_markers | :reinforce(_, _)) and given.order.is_possible(book)
   }
 
   accelerating = book.section_indexes().filter(index => book.markers[index].is_accelerating())

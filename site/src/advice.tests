@@ -1,6 +1,6 @@
 import ./detours { advise_up_to }
 import ./drive { Drive }
-import ./helpers { dig, drive_after, drive_then, meters_of, up_to_the_schist }
+import ./helpers { dig, drive_after, drive_on, drive_then, meters_of, up_to_the_schist }
 import ./mountain { Mountain, MountainNumber }
 import ./support { Plan, Remedy }
 
@@ -18,6 +18,23 @@ test "a reading comes before a round that would make it late" {
   expect advice_after([Order.probe] + rounds[..2]).reason == :all_clear
   expect advice_after([Order.probe] + rounds[..3]) == read_because(:falling_due(0))
   expect advice_after([Order.probe] + rounds) == read_because(:overdue(0))
+}
+
+test "a treatment waits for a hold, and for a reading that it would make late" {
+  to_the_water = List.filled(3, dig(6, :spot_bolts)) + [:read_markers, dig(2, :spot_bolts), :probe]
+  var book = copy drive_on(38, to_the_water).book
+
+  // The last reading ended at hour 23, and a drain and another reading take six hours.
+  while book.hour < 50 {
+    given = advise(book) else panic("the tunnel is finished")
+    match book.hour {
+      0..=41 => expect given.order == :treat(:drain)
+      42..=47 => expect given == read_because(:falling_due(0))
+      else => expect given == read_because(:overdue(0))
+    }
+
+    book.pass_hour()
+  }
 }
 
 test "a light section is watched, reinforced, and holds the face until it's seen to slow" {

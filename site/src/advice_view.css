@@ -1,5 +1,5 @@
 [data-signal="hold"] { --signal: var(--destructive); --signal-soft: var(--destructive-soft) }
-[data-signal="look"] { --signal: var(--warning); --signal-soft: var(--warning-soft) }
+[data-signal="look"], [data-signal="treat"] { --signal: var(--warning); --signal-soft: var(--warning-soft) }
 [data-signal="clear"] { --signal: var(--success); --signal-soft: var(--success-soft) }
 
 .panel.advice { background: linear-gradient(var(--signal-soft), var(--card) 60%) }

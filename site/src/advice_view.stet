@@ -10,6 +10,7 @@ const lines_of_news = 3
 table Signal | label: Str {
   hold       | "Hold the face"
   look       | "Look first"
+  treat      | "Treat first"
   clear      | "Clear to advance"
 }
 
@@ -19,6 +20,8 @@ pub view AdvicePanel(advice: Advice) {
     :clear
   } else if session.is_on_hold {
     :hold
+  } else if advice.order is :treat(_) {
+    :treat
   } else {
     :look
   }

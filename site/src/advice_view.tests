@@ -20,7 +20,7 @@ test "following the advice does what it says" {
 test "the squeezing schist holds the face, and then gets a heavier class" {
   set_time_limit(120s)
   tab = open_tab("/")
-  for _ in 0..13 { tab.click("Follow the advice") }
+  for _ in 0..15 { tab.click("Follow the advice") }
   expect headline(tab) == ["Look first", "Read the markers"] and tab.texts(css(".flag")) == ["S6"]
   expect tab.has_text(css(".why"), "If this schist squeezes, S6 has begun to speed up")
   tab.click("Follow the advice")
@@ -66,4 +66,15 @@ test "a reading falls due during a treatment, and she may treat in the hold with
   expect time_used(tab) == "49 h" and headline(tab) == ["Hold the face", "Read the markers"]
   tab.click("Follow the advice")
   expect tab.count(css(".alarm")) == 0
+}
+
+test "wet gneiss is drained first, for the hours that the advice gives, and then gets a lighter class" {
+  to_the_water = List.filled(3, dig(6, :spot_bolts)) + [:read_markers, dig(2, :spot_bolts)]
+  tab = open_drive(to_the_water + [:probe, :read_markers], mountain: 38)
+  expect time_used(tab) == "35 h" and headline(tab) == ["Treat first", "Drain the ground ahead"]
+  expect tab.texts(css(".why"))
+    == ["Treating 20–32 m takes 4 h, and saves 12 h of digging in the ground that's been probed."]
+  tab.click("Follow the advice")
+  expect time_used(tab) == "39 h" and tab.texts(css(".news li"))[0] == "Drained 20–32 m."
+  expect headline(tab) == ["Clear to advance", "Advance 4 m with class II"]
 }

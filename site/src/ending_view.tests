@@ -16,8 +16,8 @@ test "the last round is cut short, and the truth waits until it's seen to settle
   expect tab.is_visible("Daylight! There's no more rock to dig.") and tab.count(css(".truth")) == 0
   tab.click("Read the markers")
 
-  // The advice would have had one more reading, before the last round.
-  expect tab.texts(css(".verdict p")) == ["It took 449 h, which is 2 h under par."]
+  // This drive treated nothing, and par is 423 h.
+  expect tab.texts(css(".verdict p")) == ["It took 449 h, which is 26 h over par."]
   expect tab.texts(css(".debrief dd")) == ["35", "7", "2", "0", "0"]
   expect tab.texts(css(".truth text"))
     == ["Gneiss", "Squeezing schist", "Granite", "Schist", "Fault", "Granite", "Fault", "Gneiss"]

@@ -4,6 +4,7 @@ import ./drive { probe_length }
 import ./ground { full_squeeze }
 import ./logbook { Logbook, section_name }
 import ./planning
+import ./treating { Saving }
 import ./treatment { Treatment }
 import ./wording
 
@@ -23,6 +24,7 @@ pub fn explain(advice: Advice, book: Logbook) -> Text {
     :falling_due(section) =>
       "Otherwise the reading of {section_name(section)} would be late by the end of the next job."
     :unprobed => "A full round would go into rock that's only inferred. A probe shows the next {probe_length(book)} m, and any water in it."
+    :worth_treating(saving) => worth_treating(saving, book)
     :all_clear => all_clear(book)
   }
 }
@@ -36,6 +38,16 @@ fn concern(section: Size, book: Logbook) -> Text {
   }
 
   "{name} is new, and in weak rock."
+}
+
+fn worth_treating(saving: Saving, book: Logbook) -> Text {
+  meters = wording.stretches(book.treatable(saving.kind))
+  gain = "{saving.hours} h of digging in the ground that's been probed."
+  if saving.counts_grout {
+    return "Draining {meters} lets grout hold. The two take {saving.cost()} h, and save {gain}"
+  }
+
+  "Treating {meters} takes {saving.cost()} h, and saves {gain}"
 }
 
 fn all_clear(book: Logbook) -> Text {

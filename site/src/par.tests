@@ -30,3 +30,8 @@ test "the advice recovers from any one round, however rash" (
   for _ in 0..24 { played.carry_out(:read_markers) }
   expect played.caved_in is none and not advice.is_on_hold(played.book)
 }
+
+test "treatments bring par down, over the first 300 mountains" {
+  set_time_limit(300s)
+  expect List.filled_by(300, index => par_hours(index + 1)).sum() < 132_407
+}

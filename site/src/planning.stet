@@ -40,8 +40,35 @@ pub fn best_plan(book: Logbook) -> Plan? {
     return none
   }
 
+  quickest_plan(ahead)
+}
+
+fn quickest_plan(ahead: [Condition]) -> Plan? {
   plans = careful_plans(ahead).filter(plan => is_sound(plan, ahead))
   plans.min_by(plan => plan.hours() * 60 / plan.length)
+}
+
+// How long the advice's rounds would take to dig all of these meters.
+pub fn advised_hours(ahead: [Condition]) -> Int {
+  var dug = 0, hours = 0
+  while quickest_plan(ahead[dug..]) is some(plan) {
+    dug += plan.length
+    hours += plan.hours()
+  }
+
+  hours
+}
+
+// The least that it could take, in sound rounds that loosen no rock. The advice looks only one
+// round ahead, so it sometimes takes longer.
+pub fn fewest_hours(ahead: [Condition]) -> Int {
+  var hours_from = List.filled(ahead.size + 1, 0)
+  for at in reverse 0..ahead.size {
+    totals = careful_plans(ahead[at..]).map(plan => plan.hours() + hours_from[at + plan.length])
+    hours_from[at] = totals.min() else panic("a single meter can always be dug")
+  }
+
+  hours_from[0]
 }
 
 // The longest come first, so that they win a tie.

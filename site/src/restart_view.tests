@@ -10,7 +10,7 @@ test "a new mountain starts afresh, whichever section was chosen" {
   tab.click("New drive")
   tab.type("Mountain number", "2")
   tab.click("Start")
-  expect tab.texts(css("header .figures dd")) == ["0 of 120 m", "Day 1, 06:00", "0 h", "459 h"]
+  expect tab.texts(css("header .figures dd")) == ["0 of 120 m", "Day 1, 06:00", "0 h", "425 h"]
   expect tab.texts(css(".band-label"))[0] == "Granite?"
   tab.click("Advance 4 m with class II")
   expect tab.texts(css(".flag")) == ["S1"]
