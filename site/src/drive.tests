@@ -1,12 +1,13 @@
 import ./advice { advise }
-import ./condition { Condition }
+import ./condition { Condition, find_worst }
 import ./detours { Detour, advise_up_to }
 import ./ground { Ground, Rock }
 import ./helpers {
-  advised_orders, dig, drive_after, drive_then, meters, meters_of, up_to_the_schist,
+  advised_orders, dig, drain, grout, drive_after, drive_then, meters, meters_of, up_to_the_schist,
 }
 import ./marker { Reading }
 import ./mountain { MountainNumber }
+import ./planning
 import ./support { Support }
 
 test "a probe costs five hours and shows twenty meters, and a second one is refused" {
@@ -219,5 +220,38 @@ test "whatever is ordered, the meters that are treated and the walls are those o
     // This keeps the round standing, whatever its class.
     played.carry_out(:reinforce(played.walls.size - 1, :new_lining))
     model.face += length
+  }
+}
+
+// Digs to the portal in the longest rounds that can be held, and then follows the advice.
+fn dash_and_hand_over(take played: Drive) -> Drive {
+  while played.caved_in is none and played.book.face < 120 {
+    ahead = planning.conditions_ahead(played.book, played.mountain.truth)
+    length = min(6, ahead.size)
+    load = ahead[find_worst(ahead[..length], length)].load(length)
+    played.carry_out(dig(length, support.lightest_for(load)))
+  }
+
+  while played.caved_in is none and advise(played.book) is some(next) {
+    played.carry_out(next.order)
+  }
+
+  played
+}
+
+// Grout lets a lighter class into the last of the schist, and shortens the dash that follows.
+test "nor can a dash through treated ground get a squeezing wall handed over" {
+  set_time_limit(120s)
+  var start = Drive(Mountain(each(2450, 2685, 3084)))
+  advise_up_to(edit start, 106)
+  start = drive_then(start, [:probe, drain, grout])
+  bolts = Order.reinforce(start.book.sections.size, :long_bolts)
+  for length in 1..=6 {
+    for class in Support.all {
+      for then in [List<Order>(), [bolts], [Order.read_markers]] {
+        played = dash_and_hand_over(drive_then(start, [dig(length, class)] + then))
+        if played.caved_in is none { expect played.book.face == 120 and speeding_up(played) == [] }
+      }
+    }
   }
 }
