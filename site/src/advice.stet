@@ -74,6 +74,13 @@ pub fn advise(book: Logbook) -> Advice? {
     }
   }
 
+  // A treatment is recommended only with a saving that's more than it takes, and any grout too.
+  claim if result is some(given) and given.order is :treat(kind) {
+    given.reason is :worth_treating(saving)
+      and saving.kind == kind
+      and saving.hours > given.order.hours() + if saving.counts_grout { 8 } else { 0 }
+  }
+
   // There's advice until the tunnel can be handed over, and the crew can always carry it out.
   claim (result is none) == is_fit_to_hand_over(book)
   claim if result is some(given) { given.order.is_possible(book) }

@@ -14,7 +14,7 @@ pub data Condition {
   is_grouted: Bool = false,
   // This is only for planning a round. A real wall comes under its squeeze little by little.
   is_known_to_squeeze: Bool = false,
-}
+} where ground.may_squeeze() or not is_known_to_squeeze
 
 pub fn Condition.holds_water(self) -> Bool { @ground.is_wet and not @is_drained }
 
@@ -42,6 +42,14 @@ pub fn Condition.load(self, length: RoundLength) -> Int {
   relief = if @is_grouted { grout_relief } else { 0 }
   squeeze = if @is_known_to_squeeze { full_squeeze } else { 0 }
   @ground.rock.load + loosening + water - relief + squeeze
+}
+
+// No treatment makes any round harder to hold.
+claim every meter: Condition {
+  every length: RoundLength {
+    Condition { ..meter, is_drained: true }.load(length) <= meter.load(length)
+      and Condition { ..meter, is_grouted: true }.load(length) <= meter.load(length)
+  }
 }
 
 // A round has to be supported for its worst meter. This is that meter's position in the round.

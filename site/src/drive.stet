@@ -124,6 +124,11 @@ pub fn Drive.carry_out(edit self, order: Order) {
     @book.treatments == old @book.treatments
   }
 
+  // A treatment shows no new rock, and leaves the logbook's ground as it was found.
+  claim if order is :treat(_) {
+    @book.seen == old @book.seen and @book.face == old @book.face
+  }
+
   // A hole is recorded only where one was drilled, so no other rock can be drawn as probed.
   claim if order is :probe and has_finished(order, old self, self) {
     @book.holes == old @book.holes + [ProbeHole { from: @book.face, to: min(@book.face + 20, 120) }]

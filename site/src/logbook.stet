@@ -54,6 +54,16 @@ pub type Logbook {
   // Every section is watched, and every reinforcement belongs to one.
   claim @markers.size == @sections.size
   claim every added in @reinforcements { added.section < @sections.size }
+  // A treatment has meters that were seen, and no meter gets the same one twice.
+  claim every done in @treatments {
+    not done.meters.is_empty() and every meter in done.meters { meter < @seen.size }
+  }
+  claim every kind: Treatment {
+    every meter: Size { @treatments.count(done => done.has(kind, meter)) <= 1 }
+  }
+  // A treatment lasts, and none can change the ground of a section that's already dug.
+  claim every method { keeps_treatments(old self, self) }
+  claim every method { keeps_dug_ground(old self, self) }
   // No reading is dated ahead of the clock, which would put off its alarm.
   claim every marker in @markers { marker.latest().hour <= @hour }
 
@@ -63,6 +73,14 @@ spec fn keeps_sections(before: Logbook, after: Logbook) -> Bool {
 
 spec fn keeps_reinforcements(before: Logbook, after: Logbook) -> Bool {
   every index, added in before.reinforcements { after.reinforcements.get(index) == added }
+}
+
+spec fn keeps_treatments(before: Logbook, after: Logbook) -> Bool {
+  every index, done in before.treatments { after.treatments.get(index) == done }
+}
+
+spec fn keeps_dug_ground(before: Logbook, after: Logbook) -> Bool {
+  every meter in 0..before.face { after.condition(meter) == before.condition(meter) }
 }
 
 pub fn Logbook.new() -> Logbook { Logbook {} }
@@ -128,8 +146,27 @@ pub fn Logbook.probed_reach(self, kind: Treatment) -> Size { min(kind.reach, @pr
 
 // The meters that a treatment would treat, if it were ordered now.
 pub fn Logbook.treatable(self, kind: Treatment) -> List<Size> {
-  in_reach: List<Size> = List.filled_by(@probed_reach(kind), offset => @face + offset)
-  in_reach.filter(meter => @condition(meter).can_take(kind))
+  // They're all probed and undug, and none that the treatment suits and reaches is left out.
+  claim every meter: Size {
+    is_ahead = meter >= @face and any hole in @holes { hole.from <= meter < hole.to }
+    is_wet = is_ahead and @seen[meter].is_wet and not @is_treated(:drain, meter)
+    result.has(meter)
+      == (is_ahead and match kind {
+        :drain => meter < @face + 12 and is_wet
+        :grout => meter < @face + 8 and not is_wet and not @is_treated(:grout, meter)
+      })
+  }
+
+  var found = List<Size>()
+  for meter in @face..@face + @probed_reach(kind) {
+    invariant every other: Size {
+      found.has(other) == (@face <= other < meter and @condition(other).can_take(kind))
+    }
+
+    if @condition(meter).can_take(kind) { found.push(meter) }
+  }
+
+  found
 }
 
 pub fn Logbook.is_treated(self, kind: Treatment, meter: Size) -> Bool {

@@ -17,7 +17,8 @@ pub fn conditions_ahead(book: Logbook, line: [Ground]) -> List<Condition> {
       Condition { ground: line[meter] }
     }
 
-    Condition { ..found, is_known_to_squeeze: squeezing is some(band) and band.has(meter) }
+    is_in_band = squeezing is some(band) and band.has(meter)
+    Condition { ..found, is_known_to_squeeze: is_in_band and found.ground.may_squeeze() }
   })
 }
 
