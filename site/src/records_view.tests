@@ -1,5 +1,6 @@
 import test_tabs { BrowserTab, css }
-import ./helpers { dig, drain, grout, toward_the_wet_fault }
+import ./drive { Order }
+import ./helpers { dig, drain, grout, meters, toward_the_wet_fault }
 import ./page_helpers { open_drive }
 import ./support { Support }
 
@@ -116,6 +117,18 @@ test "the longest drive has a row for every meter's class and for every remedy" 
   tab.click("Later reinforcement")
   expect scrolled_rows(tab, 4)
     == List.filled_by(120, at => "S{at + 1} | {at}–{at + 1} m | New lining")
+}
+
+test "the drive with the most treatments has a row for each" {
+  set_time_limit(120s)
+  tab = open_drive(meters(0, 120).flat_map(_ => [Order.probe, drain, grout, dig(1, :arches)]))
+  tab.click("Ground treatment")
+  listed = scrolled_rows(tab, 3).map(row => row.split_text(" | ").list()[..2].join(" "))
+  expect listed.filter(row => row.starts_with("Grout"))
+    == ["Grout 0–8 m"] + meters(8, 120).map(at => "Grout {at}–{at + 1} m")
+  expect listed.filter(row => row.starts_with("Drain"))
+    == (meters(39, 79) + meters(100, 105)).map(at => "Drain {at}–{at + 1} m")
+  expect tab.count(css(".treated .treatment")) == 165
 }
 
 test "the markers are listed from the face back, and each leads to its chart" {
