@@ -24,6 +24,12 @@ h3 { margin: 0; font-size: 1.25rem }
 .news li { margin: 0; padding: 3px 0; border-top: 1px solid var(--border); line-height: 1.3 }
 .news li:first-child { color: var(--foreground); font-weight: 600 }
 
+/* Beside the tall planner, the button goes above the news, where a laptop needn't scroll to it. */
+@media (width > 1150px) {
+  .words { flex: none; min-height: 14em }
+  .news { order: 1 }
+}
+
 @media (700px < width <= 1150px) {
   .panel.advice { grid-column: span 2 }
   .words { min-height: 6em }

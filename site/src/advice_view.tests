@@ -78,3 +78,17 @@ test "wet gneiss is drained first, for the hours that the advice gives, and then
   expect time_used(tab) == "39 h" and tab.texts(css(".news li"))[0] == "Drained 20–32 m."
   expect headline(tab) == ["Clear to advance", "Advance 4 m with class II"]
 }
+
+test "on a laptop, the advice's button is on the first screen, and stays put as the planner grows" {
+  set_time_limit(120s)
+  tab = open_tab("/")
+  tab.resize(1280, 800)
+  first = tab.bounding_box("Follow the advice")
+  expect first.y + first.height <= 800.0
+  for _ in 0..17 {
+    tab.press("f")
+    expect tab.bounding_box("Follow the advice") == first
+  }
+
+  expect tab.count(css(".squeeze")) == 1
+}
