@@ -56,8 +56,9 @@ overdue.**
 
 - Proved: advancing is never recommended while a marker's last three readings show acceleration or
   its reading is overdue, and the face is on hold in exactly that state. A recommended round has all
-  been probed, and its class carries the load of the ground that the probe found, leaving out any
-  squeeze. Until the tunnel is fit to hand over, there's always advice that the crew can carry out.
+  been probed, and its class carries the load of the ground that the probe found, as treated,
+  leaving out any squeeze. Until the tunnel is fit to hand over, there's always advice that the crew
+  can carry out.
 - Only tested: that no wall is really speeding up, unseen, when the advice is to advance. So are
   working out a load, showing the advice, and confirming and recording an advance against a hold.
 
@@ -80,7 +81,28 @@ separately.**
 **Only probed, undug meters are ever treated, and neither a treatment nor the offer of one says
 anything about rock that's only inferred.**
 
+- Proved: the meters on offer are exactly the probed, undug ones that the treatment reaches and
+  suits. They're worked out from the logbook, which has no inferred rock. A treatment adds no hole
+  and changes none of the logbook's ground. No meter gets the same one twice, and none changes a
+  meter that's dug or raises a load.
+- Only tested: the words of the offer, and the marks in the cross-section. Screenshots check that
+  the marks can be seen in light and dark, dug or not.
+
 **A treatment is listed on its own, and never counts as initial support or as a reinforcement.**
+
+- Proved: short of a cave-in, the crew takes a treatment exactly when it has something to treat. A
+  finished one is listed with the meters that were on offer and the hour that it ended, and no other
+  order touches that list. It leaves the sections and the reinforcements as they were, and nothing
+  later changes or drops it. The table's rows have each one once, with its own kind and hour.
+- Only tested: writing its meters as stretches, and what the table, the diary and the tally show.
+
+**A treatment is recommended only when it saves more hours of digging than it takes.**
+
+- Proved: it's never recommended during a hold, and the saving that it comes with is more than its
+  hours, and those of any grouting that it counts.
+- Only tested: working out that saving, and that the advice's own rounds then save at least as much.
+  So are the treated loads and the walls that go by them, which are compared with a slow model, and
+  finding a band that's known to squeeze. Picking a round's worst meter from those loads is proved.
 
 **A tunnel is handed over when it's through and every section is settling.**
 
@@ -102,9 +124,10 @@ anything about rock that's only inferred.**
 - Only tested: that the page saves only through those checks.
 
 Also only tested: the guess at the rock ahead, the mountains, times and par, saving and replaying
-the orders, the reasons that the advice gives, and that following it gets through without a cave-in,
-even after one rash round. If one section has been read all along but left to run away, the advice
-saves it whenever a new lining would.
+the orders (those saved before there were treatments too), the reasons that the advice gives, and
+that following it gets through with no cave-in and no late reading. It avoids a cave-in even after
+one rash round. If one section has been read all along but left to run away, the advice saves it
+whenever a new lining would.
 
 Checked at run time: a save that can't be read, or whose mountain number or round length is out of
 range, gives a fresh drive and a warning. A saved order that couldn't be carried out is skipped.
@@ -127,7 +150,15 @@ range, gives a fresh drive and a warning. A saved order that couldn't be carried
 - **The final reveal is the one exception to the first rule.** It's labeled as the true rock, it's
   only there when no more orders can be given, and "What you knew" still shows the hatched section.
 - **A reinforcement is listed from the hour that it's begun,** even if a cave-in interrupts it. An
-  interrupted round, probe or reading isn't recorded.
+  interrupted round, probe, reading or treatment isn't recorded.
+- **A treatment's saving is a cautious figure.** It compares the advice's rounds through the treated
+  ground with the quickest rounds that would hold the untreated ground without loosening it, both as
+  far as the probe went. The advice puts a treatment off while the next round would be the same
+  without it, and a drain counts grouting only if that would be advised next.
+- **A section's "worst ground" is the meter that its walls go by,** named as it was found. So a
+  round through grouted fault and untreated schist can be listed as schist.
+- **A known squeeze counts as far as its band is drawn,** so the planner adds it to inferred meters
+  of that band too. The advice only ever plans on probed ones.
 - **Tabs share one drive.** A tab that has missed another's save, as a frozen one can, drops its
   next order, stop or new drive. It says so, and shows the drive as it now is.
 - **The drive is in the browser's local storage,** so a browser that's killed can lose its last
@@ -137,8 +168,8 @@ range, gives a fresh drive and a warning. A saved order that couldn't be carried
 
 | Files | What they have |
 |-|-|
-| ground, support, marker, logbook, records | What the geologist knows and records |
-| creep, squeeze, outlook, planning, reinforcing, advice, par | What's worked out from that, and the time to beat |
+| ground, treatment, condition, support, marker, logbook, records | What the geologist knows and records |
+| creep, squeeze, outlook, planning, treating, reinforcing, advice, par | What's worked out from that, and the time to beat |
 | mountain, wall, drive | The hidden truth, and the orders that are carried out against it |
 | history, session | The saved orders, their replay, and the page's state |
 | scene, chart, wording, explanation | Geometry and words for the views |
