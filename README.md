@@ -11,6 +11,7 @@ It's written in Stet, whose pages are experimental, and has only been tried in C
 - **Drill a probe** (P) to see the next 20 m. The cross-section slides the forecast to fit it.
 - **Drain** (D) or **grout** (G) the probed ground ahead, so that it needs less support.
 - **Advance** (A) by 1 to 6 m, with one of four support classes. Heavier support takes longer.
+  The planner recommends a round, and **Use it** (U) chooses that one.
 - **Read the markers** (R). The page fits a creep curve to each section, to see if it's settling.
   Click a section for its chart, and **reinforce** it there if it speeds up.
 - Or **follow the advice** (F). Par is the time that it takes to follow all of it.
@@ -34,6 +35,17 @@ drive is saved in the browser. The rock mechanics are a toy: the numbers are mad
   section has shown that its band squeezes, the planner and the advice add 8 to that band's load.
 - The advice recommends a treatment only when it saves more hours of digging than it takes, on
   ground that's already probed. A drain may count the grouting that it allows.
+
+## The recommended round
+
+- It's the round that the advice would choose for the probed ground as it stands, with finished
+  treatments and a known squeeze. It's shown even when the advice has another job to do first.
+- **There's none during a hold,** since advancing is never recommended while a section is
+  accelerating or its reading is overdue. Nor is there one if the probe doesn't reach far enough.
+  The line then gives the reason, or both, nothing is marked, and U does nothing.
+- A star marks its length and its class. "Use it" sets the planner to them, and is disabled when the
+  planner has them already. The planner never switches by itself.
+- Once the tunnel is through, there's no line.
 
 ## The rules
 
