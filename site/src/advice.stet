@@ -7,6 +7,7 @@ import ./marker { shows_acceleration }
 import ./planning
 import ./reinforcing { next_remedy }
 import ./squeeze
+import ./support { Plan }
 import ./treating { Saving, best_saving }
 
 // A new marker in weak rock is read this often, until its trend is known.
@@ -48,6 +49,12 @@ pub fn is_on_hold(book: Logbook) -> Bool {
   }
 
   book.markers.any(marker => marker.is_accelerating() or marker.is_overdue(book.hour))
+}
+
+// The round that the advice would choose for the ground as it stands, even if it has another job to
+// do first. To recommend a round is to recommend advancing, so there's none during a hold.
+pub fn recommend_round(book: Logbook) -> Plan? {
+  if is_on_hold(book) { none } else { planning.best_plan(book) }
 }
 
 // The tunnel is through, and every section is settling or settled, by a reading that isn't overdue.

@@ -1,6 +1,6 @@
-import ./detours { advise_up_to }
-import ./drive { Drive }
-import ./helpers { dig, drive_after, drive_on, drive_then, meters_of, up_to_the_schist }
+import ./detours { Detour, advise_up_to }
+import ./drive { Drive, probe_length }
+import ./helpers { dig, drive_after, drive_on, drive_then, grout, meters_of, up_to_the_schist }
 import ./mountain { Mountain, MountainNumber }
 import ./support { Plan, Remedy }
 
@@ -34,6 +34,52 @@ test "a treatment waits for a hold, and for a reading that it would make late" {
     }
 
     book.pass_hour()
+  }
+}
+
+fn round_after(orders: [Order]) -> Plan? { recommend_round(drive_after(orders).book) }
+
+test "a round is recommended until the very hour that a reading is overdue" {
+  var book = copy drive_after([:probe, dig(4, :shotcrete)]).book
+  for _ in 0..24 { book.pass_hour() }
+  expect advise(book) == read_because(:falling_due(0))
+  expect recommend_round(book) == Plan { length: 4, support: :shotcrete }
+  book.pass_hour()
+  expect recommend_round(book) is none
+}
+
+test "no round is recommended from the reading that shows acceleration to the one that ends it" {
+  orders: List<Order> = [
+    :probe, dig(4, :spot_bolts), :read_markers, :read_markers, :reinforce(0, :long_bolts),
+    :read_markers,
+  ]
+  expect round_after(orders[..3]) == Plan { length: 4, support: :shotcrete }
+  expect round_after(orders[..4]) is none and round_after(orders[..5]) is none
+  expect round_after(orders) == Plan { length: 4, support: :shotcrete }
+}
+
+test "the recommended round counts a treatment only once it's done" {
+  probed = up_to_the_schist() + [:read_markers, :probe]
+  expect advice_after(probed).order == grout
+  expect round_after(probed) == Plan { length: 3, support: :girders }
+  expect round_after(probed + [grout]) == Plan { length: 5, support: :shotcrete }
+}
+
+test "the recommended round is the advice's, and short of a hold, a probe always brings one" (
+  detour: Detour,
+) {
+  set_time_limit(120s)
+  for stage in detour.stages() {
+    (book, round) = (stage.book, recommend_round(stage.book))
+    if advise(book)?.order is some(:advance(plan)) { expect round == plan }
+    if is_on_hold(book) or book.meters_left() == 0 {
+      expect round is none
+    } else if round is none {
+      expect stage.accepts(:probe)
+      var probed = copy book
+      probed.record_probe(stage.mountain.truth[book.face..book.face + probe_length(book)])
+      expect recommend_round(probed) is not none
+    }
   }
 }
 

@@ -33,5 +33,9 @@ test "the advice recovers from any one round, however rash" (
 
 test "treatments bring par down, over the first 300 mountains" {
   set_time_limit(300s)
-  expect List.filled_by(300, index => par_hours(index + 1)).sum() < 132_407
+  total = List.filled_by(300, index => par_hours(index + 1)).sum()
+  expect total < 132_407
+
+  // This is what it was before the planner recommended a round.
+  expect total == 125_321
 }
