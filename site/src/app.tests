@@ -27,6 +27,14 @@ test "the field guide gives the treatments' numbers and keys" {
   }
 }
 
+test "the field guide covers the recommended round and its key" {
+  tab = open_tab("/")
+  tab.click("Field guide")
+  expect tab.has_text(css("dialog"), "“Use it” sets the planner to that round")
+  expect tab.has_text(css("dialog"), "There's none during a hold")
+  expect tab.texts(css("dialog dl"))[0].replace(" ", "").contains("UsetherecommendedroundU")
+}
+
 test "a key gets past neither a hold nor the end of the drive" {
   tab = open_drive(List.filled(5, dig(4, :shotcrete)))
   tab.press("a")
@@ -53,6 +61,7 @@ test "the page fits a phone and a tablet" {
 fn keeps_the_rules(tab: BrowserTab) -> Bool {
   has_alarm = tab.count(css(".lamps :is([data-trend=accelerating], .overdue)")) > 0
   says_advance = tab.texts(css(".advice h3")).any(title => title.starts_with("Advance"))
+    or tab.count(css("#recommended-round")) > 0
   is_hatched = tab.count(css(".band")) == tab.count(css(".band .hatching"))
   is_over = tab.count(css(".debrief")) == 1 and tab.count(css("button:enabled .hours")) == 0
   hides_truth = tab.count(css(".truth, .secrets, [data-evidence=revealed]")) == 0 or is_over

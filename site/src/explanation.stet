@@ -1,5 +1,5 @@
 // Puts the reasons for the advice into words.
-import ./advice { Advice }
+import ./advice { Advice, is_on_hold }
 import ./drive { probe_length }
 import ./ground { full_squeeze }
 import ./logbook { Logbook, section_name }
@@ -58,6 +58,16 @@ fn all_clear(book: Logbook) -> Text {
 
 pub fn known_squeeze(section: Size) -> Text {
   "{section_name(section)} showed that this band squeezes, which adds {full_squeeze} to its load."
+}
+
+// Why no round is recommended, when there's still rock to dig.
+pub fn no_round(book: Logbook) -> Text {
+  if not is_on_hold(book) { return "No round is recommended until you probe ahead." }
+  if planning.best_plan(book) is none {
+    return "No round is recommended until the hold ends and you probe ahead."
+  }
+
+  "No round is recommended until the hold ends."
 }
 
 // What a treatment would do, or why it can't be ordered. It speaks only of meters that were probed.

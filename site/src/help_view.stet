@@ -36,6 +36,10 @@ pub view FieldGuide(on.close) {
         "A drain takes {Treatment.drain.hours} h, and takes the water's load off the next {Treatment.drain.reach} m. Grout takes {Treatment.grout.hours} h. In the next {Treatment.grout.reach} m, it lowers the load by {grout_relief} and adds {grout_extra_span} m to the longest round, up to {longest_round} m. It skips wet meters until they're drained, and doesn't stop a squeeze. Both last, and you may order them during a hold."
       </p>
       <p>
+        <strong>"Start from the recommended round. "</strong>
+        "It's the one that the advice would choose for the probed ground as it stands, even if the advice has another job to do first. “Use it” sets the planner to that round, and takes no time. There's none during a hold, or if the probe doesn't reach far enough."
+      </p>
+      <p>
         <strong>"Watch behind. "</strong>
         "Walls that are held slow down. Some dry schist squeezes, which slowly adds {full_squeeze} to its load, and only the markers will tell you. Reinforce a section that speeds up, since it caves in at {collapse_millimeters.to_fixed(0)} mm. The face is on hold while one is accelerating, or hasn't been read for over {reading_interval} hours."
       </p>

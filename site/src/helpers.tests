@@ -75,3 +75,11 @@ pub fn untreated_orders(until_face: Int) -> List<Order> {
 // Mountain 3 has gneiss to 17 m, a wet fault to 23 m, and then schist. These orders take 29 hours,
 // and leave the face at 12 m and the probe at 20 m.
 pub fn toward_the_wet_fault() -> List<Order> { [Order.probe] + List.filled(3, dig(4, :shotcrete)) }
+
+// On mountain 38, these take 35 hours, and leave the face at 20 m with wet gneiss probed ahead.
+pub fn up_to_the_wet_gneiss() -> List<Order> {
+  List.filled(3, dig(6, :spot_bolts)) + [:read_markers, dig(2, :spot_bolts), :probe, :read_markers]
+}
+
+// What she orders on mountain 1 by following the advice this many times.
+pub fn first_advised_orders(count: Size) -> List<Order> { advised_orders(120)[..count] }

@@ -2,10 +2,11 @@
 import widgets/shortcuts { Command }
 import ./session
 
-pub type Action = follow | advance | probe | drain | grout | read_markers
+pub type Action = follow | use_round | advance | probe | drain | grout | read_markers
 
 pub const commands: List<Command<Action>> = [
   Command { id: :follow, label: "Follow the advice", keys: "f" },
+  Command { id: :use_round, label: "Use the recommended round", keys: "u" },
   Command { id: :advance, label: "Dig the planned round", keys: "a" },
   Command { id: :probe, label: "Drill a probe", keys: "p" },
   Command { id: :drain, label: "Drain the ground ahead", keys: "d" },
@@ -16,6 +17,7 @@ pub const commands: List<Command<Action>> = [
 pub fn run(pressed: Action) {
   match pressed {
     :follow => session.follow_advice()
+    :use_round => session.choose_recommended_round()
     :advance => session.give(:advance(session.plan else return))
     :probe => session.give(:probe)
     :drain => session.give(:treat(:drain))

@@ -23,6 +23,10 @@
   transition: width 0.2s;
 }
 
+.recommendation { display: grid; grid-template-columns: 1fr auto; align-items: center; gap: 8px }
+.recommendation p { font-size: 0.8rem; line-height: 1.1 }
+.recommendation strong { white-space: nowrap }
+
 .lengths { display: flex; width: 100% }
 .lengths button { flex: 1; padding-inline: 0 }
 .classes { display: grid; grid-template-columns: repeat(4, 1fr); gap: 6px }

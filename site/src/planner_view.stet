@@ -31,6 +31,7 @@ pub view Planner() {
       if session.squeezed_section is some(section) {
         <p class="squeeze warning">{explanation.known_squeeze(section)}</p>
       }
+      <Recommendation plan={plan}/>
       <Choices plan={plan}/>
       <OrderButton order={:advance(plan)} class="advance">
         <Icon name={icons.pickaxe}/>
@@ -103,6 +104,26 @@ view Bar(label: Str, points: Int, ...div) {
     <span>{label}</span>
     <span class="track"><span class="fill" style.width="{points * 100 / full_bar}%"></span></span>
     <b>"{points}"</b>
+  </div>
+}
+
+view Recommendation(plan: Plan) {
+  <div class="recommendation">
+    if session.recommended_round is some(round) {
+      <p id="recommended-round">
+        "Recommended round: "
+        <strong>"{wording.round(round)}, {round.hours()} h"</strong>
+      </p>
+    } else {
+      <p class="muted">{explanation.no_round(session.book)}</p>
+    }
+    <button
+      class="small"
+      disabled={session.recommended_round is none or session.recommended_round == plan}
+      on.click={session.choose_recommended_round()}
+    >
+      "Use it"
+    </button>
   </div>
 }
 

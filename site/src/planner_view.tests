@@ -1,6 +1,9 @@
 import test_tabs { BrowserTab, css, open_tab }
 import ./drive { Order }
-import ./helpers { dig, drain, grout, toward_the_wet_fault, untreated_orders, up_to_the_schist }
+import ./helpers {
+  dig, drain, first_advised_orders, grout, toward_the_wet_fault, untreated_orders, up_to_the_schist,
+  up_to_the_wet_gneiss,
+}
 import ./page_helpers { open_drive, time_used }
 
 with test_tabs
@@ -159,4 +162,136 @@ test "a known squeeze counts as far as its band is drawn, probed or not, and no 
   expect load_for(unprobed, 3) == "38" and unprobed.count(css(".face .hatching")) == 1
   in_granite = open_drive(untreated_orders(40))
   expect load_for(in_granite, 3) == "16" and in_granite.count(css(".squeeze")) == 0
+}
+
+const says_to_probe = "No round is recommended until you probe ahead."
+
+fn line(tab: BrowserTab) -> Text { tab.texts(css(".recommendation p"))[0] }
+
+fn planned(tab: BrowserTab) -> Text { tab.name_of(css(".advance")) }
+
+// Checks that there's no round to use, and that U leaves an odd choice of hers alone.
+fn expect_no_round(tab: BrowserTab, reason: Str) {
+  expect line(tab) == reason and tab.is_disabled("Use it")
+  tab.click("1 m")
+  tab.click("Class IV, Steel arches")
+  before = tab.screen()
+  tab.press("u")
+  expect tab.screen() == before and planned(tab) == "Advance 1 m with class IV"
+}
+
+test "there's no recommended round before the first probe" {
+  expect_no_round(open_tab("/"), says_to_probe)
+}
+
+test "U puts the recommended round back, and gives no order" {
+  tab = open_tab("/")
+  tab.press("u")
+  tab.press("p")
+  saved = tab.stored(:local, "drive")
+  expect line(tab) == "Recommended round: 4 m with class II, 8 h" and tab.is_disabled("Use it")
+  tab.click("6 m")
+  expect tab.is_enabled("Use it")
+  tab.click("Class IV, Steel arches")
+  expect line(tab) == "Recommended round: 4 m with class II, 8 h"
+  tab.press("u")
+  expect planned(tab) == "Advance 4 m with class II" and tab.is_disabled("Use it")
+  expect time_used(tab) == "5 h" and tab.count(css(".news li")) == 1
+  expect saved is not none and tab.stored(:local, "drive") == saved
+}
+
+test "the recommended round is dug only once she has chosen it" {
+  set_time_limit(120s)
+  tab = open_tab("/")
+  for key in ["p", "g"] { tab.press(key) }
+  expect time_used(tab) == "13 h" and line(tab) == "Recommended round: 6 m with class I, 7 h"
+  expect planned(tab) == "Advance 4 m with class II"
+
+  // Asking for layout moves the test to Chromium, where A must still work once the button that has
+  // the focus is disabled.
+  expect tab.bounding_box("Use it").width > 0.0
+  tab.click("Use it")
+  tab.press("a")
+  expect time_used(tab) == "20 h"
+  expect tab.texts(css(".news li"))[0] == "Dug S1 with class I: gneiss at 0–6 m."
+  expect line(tab) == "Recommended round: 4 m with class II, 8 h"
+  expect planned(tab) == "Advance 6 m with class I"
+}
+
+test "she can change either half of the recommended round, and Advance digs her choice" {
+  (change, dug) = each(
+    ("5 m", "Dug S1 with class I: gneiss at 0–5 m."),
+    ("Class III, Girders", "Dug S1 with class III: gneiss at 0–6 m."),
+  )
+  tab = open_drive([:probe, grout])
+  tab.click("Use it")
+  tab.click(change)
+  expect tab.is_enabled("Use it")
+  tab.press("a")
+  expect tab.texts(css(".news li"))[0] == dug
+}
+
+test "a treatment changes the recommended round once it's done, but never the planner" {
+  tab = open_drive(up_to_the_wet_gneiss(), mountain: 38)
+  expect time_used(tab) == "35 h" and tab.texts(css(".advice h3")) == [drain_button]
+  expect line(tab) == "Recommended round: 4 m with class III, 12 h"
+  tab.click("Use it")
+  tab.click(drain_button)
+  expect time_used(tab) == "39 h" and line(tab) == "Recommended round: 4 m with class II, 8 h"
+  expect planned(tab) == "Advance 4 m with class III"
+}
+
+test "a round is recommended while a reading is coming due, and as far as the probe allows" {
+  set_time_limit(120s)
+  tab = open_drive([Order.probe] + List.filled(3, dig(4, :shotcrete)))
+  expect time_used(tab) == "29 h" and tab.has_text(css(".why"), "S1 would be late")
+  expect line(tab) == "Recommended round: 4 m with class II, 8 h"
+  for key in ["r", "a"] { tab.press(key) }
+  expect time_used(tab) == "39 h" and line(tab) == "Recommended round: 3 m with class II, 7 h"
+  for key in ["u", "a"] { tab.press(key) }
+  expect time_used(tab) == "46 h"
+  expect_no_round(tab, says_to_probe)
+}
+
+test "no round is recommended during a hold, and one is again when a reading ends it" {
+  set_time_limit(120s)
+  light: List<Order> = [:probe, dig(4, :spot_bolts), :read_markers, :read_markers]
+  (orders, alarm) = each(
+    (light + [:reinforce(0, :long_bolts)], "Accelerating: S1."),
+    ([Order.probe] + List.filled(5, dig(3, :shotcrete)), "Reading overdue: S1."),
+  )
+  tab = open_drive(orders)
+  expect tab.texts(css(".alarm")) == [alarm]
+  expect_no_round(tab, "No round is recommended until the hold ends.")
+  tab.press("r")
+  expect line(tab) == "Recommended round: 4 m with class II, 8 h"
+}
+
+test "during a hold, the line also says to probe if the probe falls short" {
+  tab = open_drive(List.filled(5, dig(4, :shotcrete)))
+  expect_no_round(tab, "No round is recommended until the hold ends and you probe ahead.")
+}
+
+test "the recommended round carries a known squeeze" {
+  set_time_limit(120s)
+  tab = open_drive(first_advised_orders(21))
+  expect time_used(tab) == "99 h" and planned(tab) == "Advance 3 m with class II"
+  expect tab.texts(css(".caution")) == ["Too light for this load."]
+  expect line(tab) == "Recommended round: 3 m with class IV, 13 h"
+  tab.press("u")
+  expect tab.texts(css(".bar b")) == ["38", "50"]
+}
+
+test "the last round is recommended, and then there's no line" {
+  set_time_limit(120s)
+  tab = open_drive(first_advised_orders(75))
+  expect time_used(tab) == "413 h" and line(tab) == "Recommended round: 2 m with class II, 6 h"
+
+  // The last round was longer, but the planner has cut this one short at the portal.
+  expect planned(tab) == "Advance 2 m with class II" and tab.is_disabled("Use it")
+  tab.press("a")
+  expect time_used(tab) == "419 h" and tab.count(css(".recommendation")) == 0
+  before = tab.screen()
+  tab.press("u")
+  expect tab.screen() == before
 }

@@ -34,6 +34,7 @@ pub live ahead = planning.conditions_ahead(@book, @likely_ground)
 pub live squeezed_section = planning.squeezed_section(@book, @likely_ground)
 pub live trends = @book.markers.map(creep.trend_of)
 pub live recommended = advise(@book)
+pub live recommended_round = advice.recommend_round(@book)
 pub live is_on_hold = advice.is_on_hold(@book)
 pub live revealed = @replayed.revealed()
 
@@ -67,6 +68,10 @@ pub live plan = RoundLength.of(min(@wanted_plan.length, @meters_to_dig))
 pub fn choose_length(length: RoundLength) { @chosen_plan = Plan { ..@wanted_plan, length } }
 
 pub fn choose_support(support: Support) { @chosen_plan = Plan { ..@wanted_plan, support } }
+
+pub fn choose_recommended_round() {
+  if @recommended_round is some(round) { @chosen_plan = round }
+}
 
 pub fn can_give(order: Order) -> Bool { @replayed.accepts(order) }
 

@@ -2,6 +2,7 @@
 import ./condition { Condition }
 import ./drive { Order }
 import ./logbook { section_name }
+import ./support { Plan }
 
 // Work begins at six in the morning of day 1.
 const first_hour = 6
@@ -50,11 +51,13 @@ pub fn against_par(hours_over: Int) -> Text {
   "which is {hours_over.abs()} h {if hours_over < 0 { "under" } else { "over" }} par"
 }
 
+pub fn round(plan: Plan) -> Text { "{plan.length} m with class {plan.support.numeral}" }
+
 pub fn command(order: Order) -> Text {
   match order {
     :probe => "Drill a probe"
     :read_markers => "Read the markers"
-    :advance(plan) => "Advance {plan.length} m with class {plan.support.numeral}"
+    :advance(plan) => "Advance {round(plan)}"
     :reinforce(section, remedy) => "{remedy.label} for {section_name(section)}"
     :treat(kind) => "{kind.label} the ground ahead"
   }
