@@ -27,6 +27,13 @@
 .recommendation p { font-size: 0.8rem; line-height: 1.1 }
 .recommendation strong { white-space: nowrap }
 
+.star { display: inline-flex; margin-right: 4px; color: light-dark(#8a5200, #ffc233) }
+.star :global(svg) { width: 12px; height: 12px; fill: currentColor }
+
+/* In a button's corner, the star moves nothing when it comes and goes. */
+button:has(.star) { position: relative }
+button .star { position: absolute; top: 2px; right: 2px; margin: 0 }
+
 .lengths { display: flex; width: 100% }
 .lengths button { flex: 1; padding-inline: 0 }
 .classes { display: grid; grid-template-columns: repeat(4, 1fr); gap: 6px }

@@ -111,6 +111,7 @@ view Recommendation(plan: Plan) {
   <div class="recommendation">
     if session.recommended_round is some(round) {
       <p id="recommended-round">
+        <Star/>
         "Recommended round: "
         <strong>"{wording.round(round)}, {round.hours()} h"</strong>
       </p>
@@ -127,21 +128,27 @@ view Recommendation(plan: Plan) {
   </div>
 }
 
+view Star() {
+  <span class="star"><Icon name={icons.star}/></span>
+}
+
 view Choices(plan: Plan) {
   <div class="segmented lengths" role="group" aria-label="Length of the round">
     for length in 1..=longest_round {
-      <button
+      <Choice
+        is_recommended={session.recommended_round?.length == length}
         aria-pressed={length == plan.length}
         disabled={length > session.book.meters_left()}
         on.click={session.choose_length(length)}
       >
         "{length} m"
-      </button>
+      </Choice>
     }
   </div>
   <div class="classes" role="group" aria-label="Initial support">
     for support in Support.all {
-      <button
+      <Choice
+        is_recommended={session.recommended_round?.support == support}
         class="plain"
         aria-label="Class {support.numeral}, {support.label}"
         aria-pressed={support == plan.support}
@@ -149,7 +156,15 @@ view Choices(plan: Plan) {
       >
         <span class="numeral" data-support={support}>{support.numeral}</span>
         {support.label}
-      </button>
+      </Choice>
     }
   </div>
+}
+
+// A length or a class. If it's recommended, it has a star, and a screen reader adds the line above.
+view Choice(is_recommended: Bool, children: view(), ...button) {
+  <button aria-describedby={if is_recommended { "recommended-round" } else { none }} ...>
+    children()
+    if is_recommended { <Star/> }
+  </button>
 }

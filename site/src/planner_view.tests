@@ -170,9 +170,17 @@ fn line(tab: BrowserTab) -> Text { tab.texts(css(".recommendation p"))[0] }
 
 fn planned(tab: BrowserTab) -> Text { tab.name_of(css(".advance")) }
 
+// The buttons that have a star. A screen reader has to be told of just the same ones.
+fn marked(tab: BrowserTab) -> List<Text> {
+  starred = tab.texts(css(".planner button:has(.star)"))
+  expect tab.texts(css("button[aria-describedby=recommended-round]")) == starred
+  expect tab.count(css("#recommended-round")) == if starred.is_empty() { 0 } else { 1 }
+  starred
+}
+
 // Checks that there's no round to use, and that U leaves an odd choice of hers alone.
 fn expect_no_round(tab: BrowserTab, reason: Str) {
-  expect line(tab) == reason and tab.is_disabled("Use it")
+  expect line(tab) == reason and marked(tab) == [] and tab.is_disabled("Use it")
   tab.click("1 m")
   tab.click("Class IV, Steel arches")
   before = tab.screen()
@@ -190,10 +198,13 @@ test "U puts the recommended round back, and gives no order" {
   tab.press("p")
   saved = tab.stored(:local, "drive")
   expect line(tab) == "Recommended round: 4 m with class II, 8 h" and tab.is_disabled("Use it")
+  expect marked(tab) == ["4 m", "II Shotcrete"]
   tab.click("6 m")
   expect tab.is_enabled("Use it")
   tab.click("Class IV, Steel arches")
   expect line(tab) == "Recommended round: 4 m with class II, 8 h"
+  expect marked(tab) == ["4 m", "II Shotcrete"]
+  expect tab.texts(css(".planner [aria-pressed=true]")) == ["6 m", "IV Steel arches"]
   tab.press("u")
   expect planned(tab) == "Advance 4 m with class II" and tab.is_disabled("Use it")
   expect time_used(tab) == "5 h" and tab.count(css(".news li")) == 1
@@ -205,7 +216,7 @@ test "the recommended round is dug only once she has chosen it" {
   tab = open_tab("/")
   for key in ["p", "g"] { tab.press(key) }
   expect time_used(tab) == "13 h" and line(tab) == "Recommended round: 6 m with class I, 7 h"
-  expect planned(tab) == "Advance 4 m with class II"
+  expect planned(tab) == "Advance 4 m with class II" and marked(tab) == ["6 m", "I Spot bolts"]
 
   // Asking for layout moves the test to Chromium, where A must still work once the button that has
   // the focus is disabled.
@@ -278,6 +289,7 @@ test "the recommended round carries a known squeeze" {
   expect time_used(tab) == "99 h" and planned(tab) == "Advance 3 m with class II"
   expect tab.texts(css(".caution")) == ["Too light for this load."]
   expect line(tab) == "Recommended round: 3 m with class IV, 13 h"
+  expect marked(tab) == ["3 m", "IV Steel arches"]
   tab.press("u")
   expect tab.texts(css(".bar b")) == ["38", "50"]
 }

@@ -165,3 +165,25 @@ test "every treatment's mark stands out, dug or not, and the rock past the probe
   expect picture.unhatched_meters(20, 40, on_the_axis) == []
   expect picture.unhatched_meters(20, 40, in_the_floor) == []
 }
+
+test "a star stands out on a length and on a class, whether or not they're chosen" {
+  set_time_limit(120s)
+  (is_dark, is_chosen) = (each(false, true), each(false, true))
+  (bare, starred) = ("bare-{is_dark}-{is_chosen}", "starred-{is_dark}-{is_chosen}")
+  tab = open_drive([])
+  tab.set_dark_mode(is_dark)
+  tab.resize(1280, 1000)
+  if not is_chosen {
+    tab.click("6 m")
+    tab.click("Class IV, Steel arches")
+  }
+
+  tab.screenshot(bare)
+  buttons = tab.bounding_boxes(css("[aria-pressed]"))
+  tab.press("p")
+  tab.screenshot(starred)
+  expect tab.bounding_boxes(css("[aria-pressed]")) == buttons
+  stars = tab.bounding_boxes(css("[aria-pressed={is_chosen}] .star"))
+  expect stars.size == 2 and stars.all(box => box.width >= 12.0 and box.height >= 12.0)
+  expect stars.all(box => brightening(bare, starred, box).abs() >= 100)
+}
