@@ -27,13 +27,14 @@
 .recommendation p { font-size: 0.8rem; line-height: 1.1 }
 .recommendation strong { white-space: nowrap }
 
-.star { display: inline-flex; margin-right: 4px; color: light-dark(#8a5200, #ffc233) }
+.star { display: inline-flex; margin-right: 4px; vertical-align: -1px; color: light-dark(#8a5200, #ffc233) }
 .star :global(svg) { width: 12px; height: 12px; fill: currentColor }
 
 /* In a button's corner, the star moves nothing when it comes and goes. */
 button:has(.star) { position: relative }
 button .star { position: absolute; top: 2px; right: 2px; margin: 0 }
 
+.controls { display: grid; gap: 10px }
 .lengths { display: flex; width: 100% }
 .lengths button { flex: 1; padding-inline: 0 }
 .classes { display: grid; grid-template-columns: repeat(4, 1fr); gap: 6px }
@@ -50,3 +51,19 @@ button .star { position: absolute; top: 2px; right: 2px; margin: 0 }
 }
 
 .classes [aria-pressed="true"] { border-color: var(--ring); background: var(--selected); box-shadow: 0 0 0 1px var(--ring) }
+
+/* On a laptop, the planner is wider and shorter, so that Advance is on the first screen. */
+@media (width > 1240px) and (height < 1000px) {
+  :global(.desk):has(> .planner) { grid-template-columns: 3fr 4.7fr 4.3fr }
+  .panel.planner { gap: 6px }
+  .offer { grid-template-columns: 104px 1fr; gap: 10px }
+  .prospect { flex: none; grid-template-columns: 80px 1fr; gap: 10px }
+  .figures-ahead { gap: 1px }
+  .expected, .bar, .caution, .squeeze { font-size: 0.8rem; line-height: 1.2 }
+  .expected { min-height: 2lh }
+  .caution { min-height: 1lh }
+  .controls { grid-template-columns: 1fr 106px; gap: 6px }
+  .controls :global(.advance) { flex-direction: column; grid-area: 1 / 2 / span 2; gap: 1px; padding: 0 6px; line-height: 1.2; white-space: normal }
+  .classes { gap: 4px }
+  .classes button { gap: 1px; padding: 5px 0 3px }
+}

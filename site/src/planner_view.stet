@@ -32,11 +32,13 @@ pub view Planner() {
         <p class="squeeze warning">{explanation.known_squeeze(section)}</p>
       }
       <Recommendation plan={plan}/>
-      <Choices plan={plan}/>
-      <OrderButton order={:advance(plan)} class="advance">
-        <Icon name={icons.pickaxe}/>
-        {wording.command(:advance(plan))}
-      </OrderButton>
+      <div class="controls">
+        <Choices plan={plan}/>
+        <OrderButton order={:advance(plan)} class="advance">
+          <Icon name={icons.pickaxe}/>
+          {wording.command(:advance(plan))}
+        </OrderButton>
+      </div>
     } else {
       <p class="empty">"Daylight! There's no more rock to dig."</p>
     }

@@ -172,7 +172,7 @@ test "a star stands out on a length and on a class, whether or not they're chose
   (bare, starred) = ("bare-{is_dark}-{is_chosen}", "starred-{is_dark}-{is_chosen}")
   tab = open_drive([])
   tab.set_dark_mode(is_dark)
-  tab.resize(1280, 1000)
+  tab.resize(1280, 800)
   if not is_chosen {
     tab.click("6 m")
     tab.click("Class IV, Steel arches")
