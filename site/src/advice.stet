@@ -54,6 +54,25 @@ pub fn is_on_hold(book: Logbook) -> Bool {
 // The round that the advice would choose for the ground as it stands, even if it has another job to
 // do first. To recommend a round is to recommend advancing, so there's none during a hold.
 pub fn recommend_round(book: Logbook) -> Plan? {
+  // No round is recommended while a section is accelerating or its reading is overdue.
+  claim if result is not none {
+    every marker in book.markers {
+      not shows_acceleration(marker.readings) and book.hour - marker.latest().hour <= 24
+    }
+  }
+
+  // It has all been probed, and its class carries the ground with only the finished treatments.
+  claim if result is some(plan) {
+    every meter in book.face..book.face + plan.length {
+      meter < book.seen.size and book.condition(meter).load(plan.length) <= plan.support.strength
+    }
+  }
+
+  // Short of a hold, there's always one if the next 6 m, or all that's left, has been probed.
+  claim if not is_on_hold(book) and book.probed_ahead().size >= min(6, book.meters_left()) > 0 {
+    result is not none
+  }
+
   if is_on_hold(book) { none } else { planning.best_plan(book) }
 }
 
@@ -80,6 +99,9 @@ pub fn advise(book: Logbook) -> Advice? {
       meter < book.seen.size and book.condition(meter).load(plan.length) <= plan.support.strength
     }
   }
+
+  // The advice and the planner never recommend different rounds.
+  claim if result?.order is some(:advance(plan)) { recommend_round(book) == plan }
 
   // A treatment is recommended only with a saving that's more than it takes, and any grout too.
   claim if result is some(given) and given.order is :treat(kind) {
