@@ -66,13 +66,22 @@ all the rock above and below the tunnel's walls and the probe's core.
 **Advancing is never recommended while any section's movement is accelerating or its reading is
 overdue.**
 
-- Proved: advancing is never recommended while a marker's last three readings show acceleration or
-  its reading is overdue, and the face is on hold in exactly that state. A recommended round has all
-  been probed, and its class carries the load of the ground that the probe found, as treated,
-  leaving out any squeeze. Until the tunnel is fit to hand over, there's always advice that the crew
-  can carry out.
+- Proved: neither the advice nor the planner recommends a round while a marker's last three readings
+  show acceleration or its reading is overdue, and the face is on hold in exactly that state. A
+  recommended round has all been probed, and its class carries the load of the ground that the probe
+  found, as treated, leaving out any squeeze. Until the tunnel is fit to hand over, there's always
+  advice that the crew can carry out.
 - Only tested: that no wall is really speeding up, unseen, when the advice is to advance. So are
   working out a load, showing the advice, and confirming and recording an advance against a hold.
+
+**When the advice is to advance, the planner recommends that same round.**
+
+- Proved: that rule. Short of a hold, the planner also has a round to recommend whenever the next
+  6 m, or all that's left to dig, has been probed.
+- Only tested: which round it is when the advice has another job first, and that it counts a known
+  squeeze. So are the line, the stars, and that "Use it" gives no order, takes no time and changes
+  nothing that's saved. Screenshots check the stars in light and dark, chosen or not. Tests in
+  Chromium check that Advance is on the first screen at 1280×800, and that the line fits at 390 px.
 
 **Only a reading clears an alarm.**
 
@@ -153,6 +162,9 @@ range, gives a fresh drive and a warning. A saved order that couldn't be carried
   "Settling" until the squeeze outgrows its support. From that hour, the advice asks for three
   readings before it advances, which settle it for the whole band. That's not a hold, so you can dig
   on without confirming. A wall can still turn while a recommended round is being dug.
+- **Only a hold or a short probe hides the planner's round.** It's still shown while the advice
+  waits for those three readings, or watches a new section, when a wall may be speeding up unseen.
+  It says which round suits the ground, and the advice says when to dig it.
 - **The advice reinforces one section at a time,** starting with the one that has closed the most.
   It takes the lightest remedy that would stop that wall, and assumes that dry schist squeezes. If
   several are running away, it can lose one that quicker remedies for the others would have saved.
