@@ -49,8 +49,9 @@ drive is saved in the browser. The rock mechanics are a toy: the numbers are mad
 
 ## The rules
 
-The proofs are about values, in calls that return. None says what a view draws, which order a
-button gives, or that the page never panics. Page tests cover those.
+The proofs cover what the program works out. For every rule below, these are only tested: what the
+page draws, which order a button gives, that the page never crashes, and that saving and replaying
+your orders gives the drive that you played.
 
 **Rock that hasn't been probed or dug is always drawn as inferred.** Inferred rock is hatched, as is
 all the rock above and below the tunnel's walls and the probe's core.
@@ -64,24 +65,29 @@ all the rock above and below the tunnel's walls and the probe's core.
   two narrow widths and the ending. These tests need `--scripts`.
 
 **Advancing is never recommended while any section's movement is accelerating or its reading is
-overdue.**
+overdue.** This goes by the readings.
 
-- Proved: neither the advice nor the planner recommends a round while a marker's last three readings
-  show acceleration or its reading is overdue, and the face is on hold in exactly that state. A
-  recommended round has all been probed, and its class carries the load of the ground that the probe
-  found, as treated, leaving out any squeeze. Until the tunnel is fit to hand over, there's always
-  advice that the crew can carry out.
+- Proved: the face is on hold exactly when a marker's last three readings show acceleration, or a
+  reading is overdue. Neither the advice nor the planner recommends a round during a hold. All of a
+  recommended round has been probed, and its class carries that ground's load, counting finished
+  treatments but no squeeze. Until the tunnel is fit to hand over, there's always advice that the
+  crew can carry out.
 - Only tested: that no wall is really speeding up, unseen, when the advice is to advance. So are
-  working out a load, showing the advice, and confirming and recording an advance against a hold.
+  working out a load, and confirming and recording an advance against a hold.
+- A known gap: the planner can recommend a round while a wall is speeding up unseen. That happens on
+  most mountains, while the advice is waiting for readings in squeezing schist.
 
 **When the advice is to advance, the planner recommends that same round.**
 
-- Proved: that rule. Short of a hold, the planner also has a round to recommend whenever the next
-  6 m, or all that's left to dig, has been probed.
-- Only tested: which round it is when the advice has another job first, and that it counts a known
-  squeeze. So are the line, the stars, and that "Use it" gives no order, takes no time and changes
-  nothing that's saved. Screenshots check the stars in light and dark, chosen or not. Tests in
-  Chromium check that Advance is on the first screen at 1280×800, and that the line fits at 390 px.
+- Proved: that rule. Unless there's a hold, the planner also has a round to recommend whenever the
+  next 6 m, or all that's left to dig, has been probed.
+- Only tested: which round it is when the advice has another job first. So are the line, the stars,
+  and that "Use it" gives no order, takes no time and changes nothing that's saved. Screenshots
+  check the stars in light and dark, chosen or not. Tests in Chromium check that Advance is on the
+  first screen at 1280×800, and that the line fits at 390 px.
+- Only tested, and with a known bug: noticing that a band squeezes, and adding that to its load. A
+  squeeze is missed if the section that shows it was first dug with too light a class. The
+  recommended round can then be too light as well (see REVIEWS.md).
 
 **Only a reading clears an alarm.**
 
@@ -95,8 +101,8 @@ separately.**
 - Proved: every logbook has exactly one section for each dug meter and none for any other. Any round
   that fits is recorded with the length and class that were ordered, unless there's a cave-in. A
   remedy goes in its own list as it was ordered, and no other order touches that list. Nothing later
-  changes or drops a section or a reinforcement. The rows for the two tables have each one once,
-  with its own section and meters, and its class or its remedy.
+  changes or drops a section or a reinforcement. Each has one row in its own table, with the right
+  section and meters, and its class or its remedy.
 - Only tested: what the tables draw from those rows, up to 120 of them.
 
 **Only probed, undug meters are ever treated, and neither a treatment nor the offer of one says
@@ -111,19 +117,20 @@ anything about rock that's only inferred.**
 
 **A treatment is listed on its own, and never counts as initial support or as a reinforcement.**
 
-- Proved: short of a cave-in, the crew takes a treatment exactly when it has something to treat. A
-  finished one is listed with the meters that were on offer and the hour that it ended, and no other
-  order touches that list. It leaves the sections and the reinforcements as they were, and nothing
-  later changes or drops it. The table's rows have each one once, with its own kind and hour.
+- Proved: unless there's been a cave-in, the crew takes a treatment exactly when there's something
+  for it to treat. A finished one is listed with the meters that were on offer and the hour that it
+  ended, and no other order touches that list. It leaves the sections and the reinforcements as they
+  were, and nothing later changes or drops it. Each has one table row, with its kind and hour.
 - Only tested: writing its meters as stretches, and what the table, the diary and the tally show.
 
 **A treatment is recommended only when it saves more hours of digging than it takes.**
 
-- Proved: it's never recommended during a hold, and the saving that it comes with is more than its
-  hours, and those of any grouting that it counts.
-- Only tested: working out that saving, and that the advice's own rounds then save at least as much.
-  So are the treated loads and the walls that go by them, which are compared with a slow model, and
-  finding a band that's known to squeeze. Picking a round's worst meter from those loads is proved.
+- Proved: the saving that the advice states is more than the treatment's hours, plus those of any
+  grouting that it counts. No treatment is recommended during a hold. A round's worst meter is the
+  one with the highest load.
+- Only tested: that the stated saving is right, so that the advice's own rounds save at least that
+  much. It leaves out a squeeze that isn't known yet. The treated loads, and the walls that go by
+  them, are compared with a slow model.
 
 **A tunnel is handed over when it's through and every section is settling.**
 
@@ -136,19 +143,19 @@ anything about rock that's only inferred.**
 
 **The true rock appears only when no more orders can be given.**
 
-- Proved: a drive gives out its mountain exactly when it accepts no order, and it ends only at a
-  handover, at a cave-in or when you stop. There's a cave-in exactly when a wall has closed by
-  150 mm. Once a saved drive has given out its mountain, adding an order to it is refused. An order,
-  a stop or a new drive is refused if what's saved isn't the drive that the tab shows.
+- Proved: the true rock is revealed exactly when the drive accepts no more orders. A drive ends only
+  at a handover, at a cave-in or when you stop. There's a cave-in exactly when a wall has closed by
+  150 mm. Once a saved drive's rock is revealed, no tab can add an order to it. An order, a stop or
+  a new drive is refused if what's saved isn't the drive that the tab shows.
 - Checked by the compiler: the mountain is private to the drive's history, and package.stet stops a
   view from generating one or replaying a drive.
 - Only tested: that the page saves only through those checks.
 
-Also only tested: the guess at the rock ahead, the mountains, times and par, saving and replaying
-the orders (those saved before there were treatments too), the reasons that the advice gives, and
-that following it gets through with no cave-in and no late reading. It avoids a cave-in even after
-one rash round. If one section has been read all along but left to run away, the advice saves it
-whenever a new lining would.
+Also only tested: the guess at the rock ahead, the mountains, times and par, loading a drive that
+was saved before there were treatments, the reasons that the advice gives, and that following it
+gets through with no cave-in and no late reading. It avoids a cave-in even after one rash round,
+though not always after several. If one section has been read all along but left to run away, the
+advice saves it whenever a new lining would.
 
 Checked at run time: a save that can't be read, or whose mountain number or round length is out of
 range, gives a fresh drive and a warning. A saved order that couldn't be carried out is skipped.
