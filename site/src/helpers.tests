@@ -82,4 +82,21 @@ pub fn up_to_the_wet_gneiss() -> List<Order> {
 }
 
 // What she orders on mountain 1 by following the advice this many times.
-pub fn first_advised_orders(count: Size) -> List<Order> { advised_orders(120)[..count] }
+pub fn first_advised_orders(count: Size) -> List<Order> { advised_on(1, count) }
+
+// What she orders on a mountain by following the advice this many times, or to the end.
+pub fn advised_on(mountain: MountainNumber, times: Size) -> List<Order> {
+  advised_after(drive_on(mountain, []), times)
+}
+
+// The orders that the advice gives from here, if she follows it this many times, or to the end.
+pub fn advised_after(take played: Drive, times: Size) -> List<Order> {
+  var orders = List<Order>()
+  while orders.size < times and played.caved_in is none {
+    order = advise(played.book)?.order else break
+    played.carry_out(order)
+    orders.push(order)
+  }
+
+  orders
+}

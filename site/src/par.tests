@@ -1,3 +1,7 @@
+import codec
+import json
+import sha256
+import ./helpers { advised_on }
 import ./support { Plan }
 
 test "the advice gets through any mountain without a cave-in or a late reading" (
@@ -38,4 +42,12 @@ test "treatments bring par down, over the first 300 mountains" {
 
   // This is what it was before the planner recommended a round.
   expect total == 125_321
+}
+
+// Par alone would miss two orders that changed places.
+test "the advice gives the orders that it always has, on the first 300 mountains" {
+  set_time_limit(300s)
+  orders = List.filled_by(300, index => advised_on(index + 1, most_orders))
+  expect codec.hex(sha256.sha256(json.encode(orders)))
+    == "8f1f6e26d10fda8ca67bd4cfbc202a62608accf946855c72024d8d19d481ac03"
 }
