@@ -100,3 +100,10 @@ pub fn advised_after(take played: Drive, times: Size) -> List<Order> {
 
   orders
 }
+
+// On mountain 1, these leave S1 slowing at hour 85, but too late to stop short of a cave-in.
+pub fn bolted_too_late() -> List<Order> {
+  [Order.probe, dig(4, :spot_bolts)]
+    + List.filled(33, Order.read_markers)
+    + [:reinforce(0, :long_bolts), :read_markers, :read_markers]
+}

@@ -1,8 +1,8 @@
 import test_tabs { BrowserTab, css, open_tab }
 import ./drive { Order }
 import ./helpers {
-  dig, drain, first_advised_orders, grout, toward_the_wet_fault, untreated_orders, up_to_the_schist,
-  up_to_the_wet_gneiss,
+  bolted_too_late, dig, drain, first_advised_orders, grout, toward_the_wet_fault, untreated_orders,
+  up_to_the_schist, up_to_the_wet_gneiss,
 }
 import ./mountain { MountainNumber }
 import ./page_helpers { open_drive, time_used }
@@ -282,6 +282,42 @@ test "no round is recommended during a hold, and one is again when a reading end
 test "during a hold, the line also says to probe if the probe falls short" {
   tab = open_drive(List.filled(5, dig(4, :shotcrete)))
   expect_no_round(tab, "No round is recommended until the hold ends and you probe ahead.")
+}
+
+test "no round is recommended while a wall is in doubt, though she may advance without confirming" {
+  set_time_limit(120s)
+  (orders, hours, doubt) = each(
+    (first_advised_orders(13), "79 h", "S6 may be squeezing"),
+    (first_advised_orders(14), "81 h", "S6 may be squeezing"),
+    (first_advised_orders(15), "83 h", "S6 may be squeezing"),
+    (first_advised_orders(18), "91 h", "S7 may be squeezing"),
+    (first_advised_orders(24), "127 h", "S8 is being watched for a trend"),
+    (bolted_too_late(), "85 h", "S1 needs reinforcing"),
+  )
+  tab = open_drive(orders)
+  expect time_used(tab) == hours and tab.count(css(".alarm")) == 0
+  expect_no_round(tab, "No round is recommended while {doubt}.")
+  sections = tab.count(css(".dug"))
+  tab.press("a")
+  expect tab.count(css("dialog")) == 0 and tab.count(css(".dug")) == sections + 1
+}
+
+test "with a wall in doubt, the line also says to probe if the probe falls short" {
+  expect_no_round(
+    open_drive([dig(4, :spot_bolts)]),
+    "No round is recommended while S1 is being watched for a trend. You also need to probe ahead.",
+  )
+}
+
+test "the round stays when the advice is to grout, or a reading that's only coming due" {
+  set_time_limit(120s)
+  (times, hours, job, round) = each(
+    (9, "53 h", grout_button, "3 m with class III, 10 h"),
+    (11, "70 h", "Read the markers", "3 m with class II, 7 h"),
+  )
+  tab = open_drive(first_advised_orders(times))
+  expect time_used(tab) == hours and tab.texts(css(".advice h3")) == [job]
+  expect line(tab) == "Recommended round: {round}"
 }
 
 test "the recommended round carries a known squeeze" {
