@@ -103,6 +103,16 @@ pub fn advise(book: Logbook) -> Advice? {
   // The advice and the planner never recommend different rounds.
   claim if result?.order is some(:advance(plan)) { recommend_round(book) == plan }
 
+  // The planner has a round only beside advice that doubts no wall. It then always has one, if the
+  // next 6 m, or all that's left, has been probed.
+  claim if result?.reason is some(:falling_due(_) | :unprobed | :worth_treating(_) | :all_clear) {
+    if book.probed_ahead().size >= min(6, book.meters_left()) > 0 {
+      recommend_round(book) is not none
+    }
+  } else {
+    recommend_round(book) is none
+  }
+
   // A treatment is recommended only with a saving that's more than it takes, and any grout too.
   claim if result is some(given) and given.order is :treat(kind) {
     given.reason is :worth_treating(saving)

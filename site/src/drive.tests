@@ -1,4 +1,4 @@
-import ./advice { advise }
+import ./advice { advise, recommend_round }
 import ./condition { Condition, find_worst }
 import ./detours { Detour, advise_up_to }
 import ./ground { Ground, Rock }
@@ -113,6 +113,15 @@ test "whatever she has done, no wall is speeding up when the advice is to advanc
   set_time_limit(120s)
   for stage in detour.stages() {
     if advise(stage.book)?.order is none | some(:advance(_)) { expect speeding_up(stage) == [] }
+  }
+}
+
+test "whatever she has done, no wall is speeding up when the planner recommends a round" (
+  detour: Detour,
+) {
+  set_time_limit(120s)
+  for stage in detour.stages() {
+    if recommend_round(stage.book) is not none { expect speeding_up(stage) == [] }
   }
 }
 
