@@ -39,10 +39,15 @@ drive is saved in the browser. The rock mechanics are a toy: the numbers are mad
 ## The recommended round
 
 - It's the round that the advice would choose for the probed ground as it stands, with finished
-  treatments and a known squeeze. It's shown even when the advice has another job to do first.
+  treatments and a known squeeze. It's still shown when the advice is a treatment, or a reading
+  that's only coming due.
 - **There's none during a hold,** since advancing is never recommended while a section is
   accelerating or its reading is overdue. Nor is there one if the probe doesn't reach far enough.
-  The line then gives the reason, or both, nothing is marked, and U does nothing.
+- **There's none while the advice is about a wall in doubt:** one that may be squeezing, is being
+  watched until it has a trend, isn't settling, or is being reinforced. The line names that section.
+  That isn't a hold, so Advance needs no confirmation.
+- With no round, the line gives the reason, and also says if the probe is short. Nothing is marked,
+  and U does nothing.
 - A star marks its length and its class. "Use it" sets the planner to them, and is disabled when the
   planner has them already. The planner never switches by itself.
 - Once the tunnel is through, there's no line.
@@ -72,15 +77,19 @@ overdue.** This goes by the readings.
   recommended round has been probed, and its class carries that ground's load, counting finished
   treatments but no squeeze. Until the tunnel is fit to hand over, there's always advice that the
   crew can carry out.
-- Only tested: that no wall is really speeding up, unseen, when the advice is to advance. So are
-  working out a load, and confirming and recording an advance against a hold.
-- A known gap: the planner can recommend a round while a wall is speeding up unseen. That happens on
-  most mountains, while the advice is waiting for readings in squeezing schist.
+- Only tested: working out a load, and confirming and recording an advance against a hold.
+
+**Nor is a round recommended while the advice is about a wall in doubt.**
+
+- Proved: the planner has a round only when the advice's reason is that all is clear, that the
+  ground needs probing or is worth treating, or that a reading is coming due.
+- Only tested: finding the walls to doubt, so that none is really speeding up, unseen, when the
+  advice or the planner recommends a round.
 
 **When the advice is to advance, the planner recommends that same round.**
 
-- Proved: that rule. Unless there's a hold, the planner also has a round to recommend whenever the
-  next 6 m, or all that's left to dig, has been probed.
+- Proved: that rule. Unless the advice is about a hold or a wall in doubt, the planner also has a
+  round to recommend whenever the next 6 m, or all that's left to dig, has been probed.
 - Only tested: which round it is when the advice has another job first. So are the line, the stars,
   and that "Use it" gives no order, takes no time and changes nothing that's saved. Screenshots
   check the stars in light and dark, chosen or not. Tests in Chromium check that Advance is on the
@@ -169,9 +178,6 @@ range, gives a fresh drive and a warning. A saved order that couldn't be carried
   "Settling" until the squeeze outgrows its support. From that hour, the advice asks for three
   readings before it advances, which settle it for the whole band. That's not a hold, so you can dig
   on without confirming. A wall can still turn while a recommended round is being dug.
-- **Only a hold or a short probe hides the planner's round.** It's still shown while the advice
-  waits for those three readings, or watches a new section, when a wall may be speeding up unseen.
-  It says which round suits the ground, and the advice says when to dig it.
 - **The advice reinforces one section at a time,** starting with the one that has closed the most.
   It takes the lightest remedy that would stop that wall, and assumes that dry schist squeezes. If
   several are running away, it can lose one that quicker remedies for the others would have saved.

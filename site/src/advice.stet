@@ -52,7 +52,8 @@ pub fn is_on_hold(book: Logbook) -> Bool {
 }
 
 // The round that the advice would choose for the ground as it stands, even if it has another job to
-// do first. To recommend a round is to recommend advancing, so there's none during a hold.
+// do first. To recommend a round is to recommend advancing, so there's none during a hold, or
+// while a wall is in doubt.
 pub fn recommend_round(book: Logbook) -> Plan? {
   // No round is recommended while a section is accelerating or its reading is overdue.
   claim if result is not none {
@@ -68,12 +69,7 @@ pub fn recommend_round(book: Logbook) -> Plan? {
     }
   }
 
-  // Short of a hold, there's always one if the next 6 m, or all that's left, has been probed.
-  claim if not is_on_hold(book) and book.probed_ahead().size >= min(6, book.meters_left()) > 0 {
-    result is not none
-  }
-
-  if is_on_hold(book) { none } else { planning.best_plan(book) }
+  if tend_walls(book) is none { planning.best_plan(book) } else { none }
 }
 
 // The tunnel is through, and every section is settling or settled, by a reading that isn't overdue.
@@ -124,10 +120,8 @@ pub fn advise(book: Logbook) -> Advice? {
   claim (result is none) == is_fit_to_hand_over(book)
   claim if result is some(given) { given.order.is_possible(book) }
 
-  if answer_hold(book) is some(advice) { return advice }
-  if doubt(book) is some(reason) { return avert_cave_in(book) else read_because(reason) }
+  if tend_walls(book) is some(advice) { return advice }
   if book.meters_left() == 0 { return none }
-  if squeeze.suspect(book) is some(section) { return read_because(:may_be_squeezing(section)) }
   next = move_on(book)
   next_reading = book.hour + next.order.hours() + Order.read_markers.hours()
   falling_due = book.markers.find_where(marker => marker.is_overdue(next_reading))
@@ -135,6 +129,14 @@ pub fn advise(book: Logbook) -> Advice? {
 }
 
 fn read_because(reason: Reason) -> Advice { Advice { order: :read_markers, reason } }
+
+// The advice during a hold, or about a wall in doubt. It comes before any work at the face.
+fn tend_walls(book: Logbook) -> Advice? {
+  if answer_hold(book) is some(advice) { return advice }
+  if doubt(book) is some(reason) { return avert_cave_in(book) else read_because(reason) }
+  if book.meters_left() == 0 { return none }
+  read_because(:may_be_squeezing(try squeeze.suspect(book)))
+}
 
 fn move_on(book: Logbook) -> Advice {
   plan = planning.best_plan(book) else return Advice { order: :probe, reason: :unprobed }

@@ -1,6 +1,9 @@
 import ./detours { Detour, advise_up_to }
 import ./drive { Drive, probe_length }
-import ./helpers { dig, drive_after, drive_on, drive_then, grout, meters_of, up_to_the_schist }
+import ./helpers {
+  advised_after, bolted_too_late, dig, drive_after, drive_on, drive_then, grout, meters_of,
+  up_to_the_schist,
+}
 import ./mountain { Mountain, MountainNumber }
 import ./support { Plan, Remedy }
 
@@ -48,13 +51,13 @@ test "a round is recommended until the very hour that a reading is overdue" {
   expect recommend_round(book) is none
 }
 
-test "no round is recommended from the reading that shows acceleration to the one that ends it" {
+test "no round is recommended from the digging of a light section until it's seen to slow" {
   orders: List<Order> = [
     :probe, dig(4, :spot_bolts), :read_markers, :read_markers, :reinforce(0, :long_bolts),
     :read_markers,
   ]
-  expect round_after(orders[..3]) == Plan { length: 4, support: :shotcrete }
-  expect round_after(orders[..4]) is none and round_after(orders[..5]) is none
+  expect round_after(orders[..1]) == Plan { length: 4, support: :shotcrete }
+  expect round_after(orders[..each(2..=5)]) is none
   expect round_after(orders) == Plan { length: 4, support: :shotcrete }
 }
 
@@ -65,14 +68,16 @@ test "the recommended round counts a treatment only once it's done" {
   expect round_after(probed + [grout]) == Plan { length: 5, support: :shotcrete }
 }
 
-test "the recommended round is the advice's, and short of a hold, a probe always brings one" (
+test "the recommended round is the advice's, and with no wall in doubt, a probe brings one" (
   detour: Detour,
 ) {
   set_time_limit(120s)
   for stage in detour.stages() {
     (book, round) = (stage.book, recommend_round(stage.book))
     if advise(book)?.order is some(:advance(plan)) { expect round == plan }
-    if is_on_hold(book) or book.meters_left() == 0 {
+    is_in_doubt = advise(book)?.reason
+      is some(:may_be_squeezing(_) | :no_trend_yet(_) | :not_settling(_) | :slowing_too_late(_))
+    if is_on_hold(book) or is_in_doubt or book.meters_left() == 0 {
       expect round is none
     } else if round is none {
       expect stage.accepts(:probe)
@@ -110,7 +115,7 @@ test "a wall that keeps a steady speed is read again before the next round" {
     book.record_reading(0, hour * 400)
   }
 
-  expect advise(book) == read_because(:not_settling(0))
+  expect advise(book) == read_because(:not_settling(0)) and recommend_round(book) is none
 }
 
 // A tunnel that's through. Its walls have stopped, but for one, which closed by these microns.
@@ -145,6 +150,10 @@ fn survives_advice(take played: Drive) -> Bool {
   played.caved_in is none
 }
 
+fn after_advice(played: Drive) -> Drive { drive_then(played, advised_after(played, 1000)) }
+
+fn is_handed_over(played: Drive) -> Bool { played.caved_in is none and advise(played.book) is none }
+
 // Spot bolts in gneiss, which have only been watched for this many hours.
 fn neglected(hours: Int) -> List<Order> {
   [dig(4, :spot_bolts)] + List.filled(hours / 2, Order.read_markers)
@@ -157,6 +166,15 @@ test "a wall that's moving too fast for bolts to stop it gets a stronger remedy"
 test "a wall that's slowing too late to be safe gets another remedy" {
   bolted = neglected(64) + [:reinforce(0, :long_bolts), :read_markers, :read_markers]
   expect survives_advice(drive_after(bolted))
+}
+
+test "a wall that was bolted too late gets a new lining, which one more reading would waste" {
+  played = drive_after(bolted_too_late())
+  lining = Order.reinforce(0, :new_lining)
+  expect played.book.hour == 85 and advise(played.book)?.order == lining
+  expect is_handed_over(after_advice(played))
+  expect drive_then(played, [:read_markers, lining] + List.filled(30, Order.read_markers)).caved_in
+    == 0
 }
 
 test "however long one section is left, the advice saves it if a new lining would" (

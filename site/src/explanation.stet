@@ -1,5 +1,5 @@
 // Puts the reasons for the advice into words.
-import ./advice { Advice, is_on_hold }
+import ./advice { Advice, Reason, is_on_hold }
 import ./drive { probe_length }
 import ./ground { full_squeeze }
 import ./logbook { Logbook, section_name }
@@ -61,13 +61,28 @@ pub fn known_squeeze(section: Size) -> Text {
 }
 
 // Why no round is recommended, when there's still rock to dig.
-pub fn no_round(book: Logbook) -> Text {
-  if not is_on_hold(book) { return "No round is recommended until you probe ahead." }
-  if planning.best_plan(book) is none {
-    return "No round is recommended until the hold ends and you probe ahead."
+pub fn no_round(advice: Advice, book: Logbook) -> Text {
+  needs_probe = planning.best_plan(book) is none
+  if is_on_hold(book) {
+    probe = if needs_probe { " and you probe ahead" } else { "" }
+    return "No round is recommended until the hold ends{probe}."
   }
 
-  "No round is recommended until the hold ends."
+  doubt = wall_in_doubt(advice.reason) else return "No round is recommended until you probe ahead."
+  probe = if needs_probe { " You also need to probe ahead." } else { "" }
+  "No round is recommended while {doubt}.{probe}"
+}
+
+// What's wrong with the wall that the advice is about, short of a hold.
+fn wall_in_doubt(reason: Reason) -> Text? {
+  match reason {
+    :may_be_squeezing(section) => "{section_name(section)} may be squeezing"
+    :no_trend_yet(section) => "{section_name(section)} is being watched for a trend"
+    :not_settling(section) => "{section_name(section)} isn't settling"
+    :slowing_too_late(section) => "{section_name(section)} needs reinforcing"
+    :accelerating(_) | :awaiting_effect(_) | :overdue(_) => none
+    :falling_due(_) | :unprobed | :worth_treating(_) | :all_clear => none
+  }
 }
 
 // What a treatment would do, or why it can't be ordered. It speaks only of meters that were probed.

@@ -1,4 +1,4 @@
-import ./advice { advise }
+import ./advice { advise, recommend_round }
 import ./detours { Detour }
 import ./drive { Drive, Order }
 import ./mountain { Mountain, MountainNumber }
@@ -44,6 +44,26 @@ test "a section that's said to have too little support goes on to speed up" (det
       later = drive_then(stage, List.filled(3, Order.read_markers))
       expect later.caved_in is not none or later.book.markers[section].is_accelerating()
     }
+  }
+}
+
+test "short of a hold, the planner's line names the section that the advice doubts" (
+  detour: Detour,
+) {
+  set_time_limit(120s)
+  for stage in detour.stages() {
+    (book, given) = (stage.book, advise(stage.book) else continue)
+    if is_on_hold(book) or book.meters_left() == 0 or recommend_round(book) is not none { continue }
+    line = no_round(given, book)
+    doubted = if given.reason is :no_trend_yet(index) {
+      some(index)
+    } else {
+      given.reason.troubled_section()
+    }
+
+    expect book.section_indexes()
+      .all(index => line.contains("{section_name(index)} ") == (index == doubted))
+    expect line.contains("probe") == (planning.best_plan(book) is none)
   }
 }
 

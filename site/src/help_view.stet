@@ -37,7 +37,7 @@ pub view FieldGuide(on.close) {
       </p>
       <p>
         <strong>"Start from the recommended round. "</strong>
-        "It's the one that the advice would choose for the probed ground as it stands, even if the advice has another job to do first. A star marks its length and its class. “Use it” sets the planner to that round, and takes no time. There's none during a hold, or if the probe doesn't reach far enough."
+        "It's the one that the advice would choose for the probed ground as it stands, even if the advice has another job to do first. A star marks its length and its class. “Use it” sets the planner to that round, and takes no time. There's none during a hold, while the advice is about a wall in doubt, or if the probe doesn't reach far enough."
       </p>
       <p>
         <strong>"Watch behind. "</strong>

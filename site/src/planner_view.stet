@@ -117,8 +117,8 @@ view Recommendation(plan: Plan) {
         "Recommended round: "
         <strong>"{wording.round(round)}, {round.hours()} h"</strong>
       </p>
-    } else {
-      <p class="muted">{explanation.no_round(session.book)}</p>
+    } else if session.recommended is some(advice) {
+      <p class="muted">{explanation.no_round(advice, session.book)}</p>
     }
     <button
       class="small"

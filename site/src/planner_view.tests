@@ -348,7 +348,7 @@ test "the last round is recommended, and then there's no line" {
 test "on a laptop, Advance is on the first screen, and stays put whatever round she chooses" {
   set_time_limit(180s)
 
-  // In the last two, the words for the ground and for the line run to a second row.
+  // In the last four, the words for the ground and for the line run to a second row.
   treated: List<Order> = [:read_markers, grout, drain, grout, :read_markers, dig(5, :spot_bolts)]
   (mountain, orders) = each<(MountainNumber, List<Order>)>(
     (1, []),
@@ -358,6 +358,8 @@ test "on a laptop, Advance is on the first screen, and stays put whatever round 
     (1, first_advised_orders(21)),
     (3, toward_the_wet_fault() + treated),
     (1, List.filled(5, dig(4, :shotcrete))),
+    (1, [dig(4, :spot_bolts)]),
+    (1, first_advised_orders(24)),
   )
   tab = open_drive(orders, mountain: mountain)
   tab.resize(1280, 800)
@@ -374,7 +376,12 @@ test "on a laptop, Advance is on the first screen, and stays put whatever round 
 test "on a phone, neither the line nor its button is cut off" {
   set_time_limit(120s)
   tab = open_drive(
-    each(List<Order>(), first_advised_orders(21), List.filled(5, dig(4, :shotcrete)))
+    each(
+      List<Order>(),
+      [dig(4, :spot_bolts)],
+      first_advised_orders(21),
+      List.filled(5, dig(4, :shotcrete)),
+    )
   )
   tab.resize(390, 800)
   (words, button) = (tab.bounding_box(css(".recommendation p")), tab.bounding_box("Use it"))
