@@ -1,8 +1,8 @@
 import ./detours { Detour, advise_up_to }
 import ./drive { Drive, probe_length }
 import ./helpers {
-  advised_after, bolted_too_late, dig, drive_after, drive_on, drive_then, grout, meters_of,
-  up_to_the_schist,
+  advised_after, bolted_too_late, dig, drive_after, drive_on, drive_then, grout, left_in_the_fault,
+  meters_of, up_to_the_schist,
 }
 import ./mountain { Mountain, MountainNumber }
 import ./support { Plan, Remedy }
@@ -175,6 +175,16 @@ test "a wall that was bolted too late gets a new lining, which one more reading 
   expect is_handed_over(after_advice(played))
   expect drive_then(played, [:read_markers, lining] + List.filled(30, Order.read_markers)).caved_in
     == 0
+}
+
+test "a wall that can't wait for its third reading gets a new lining at once" {
+  played = drive_on(5, left_in_the_fault())
+  expect played.book.hour == 70 and not is_on_hold(played.book)
+  expect advise(played.book)?.order == :reinforce(3, :new_lining)
+  expect recommend_round(played.book) is none
+  ended = after_advice(played)
+  expect is_handed_over(ended)
+  expect ended.book.markers[3].latest().millimeters().to_fixed(1) == "137.8"
 }
 
 test "however long one section is left, the advice saves it if a new lining would" (

@@ -101,6 +101,12 @@ pub fn advised_after(take played: Drive, times: Size) -> List<Order> {
   orders
 }
 
+// On mountain 5, these leave S4 running away in a wet fault at hour 70, read once and never late.
+pub fn left_in_the_fault() -> List<Order> {
+  arches = dig(2, :arches)
+  advised_on(5, 5) + [dig(2, :spot_bolts), :probe, arches, :read_markers, arches, arches]
+}
+
 // On mountain 1, these leave S1 slowing at hour 85, but too late to stop short of a cave-in.
 pub fn bolted_too_late() -> List<Order> {
   [Order.probe, dig(4, :spot_bolts)]
