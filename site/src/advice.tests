@@ -1,10 +1,11 @@
 import ./detours { Detour, advise_up_to }
-import ./drive { Drive, probe_length }
+import ./drive { Drive, is_doomed, probe_length }
 import ./helpers {
   advised_after, bolted_too_late, dig, drive_after, drive_on, drive_then, grout, left_in_the_fault,
   meters_of, up_to_the_schist,
 }
 import ./mountain { Mountain, MountainNumber }
+import ./neglect { Neglect }
 import ./support { Plan, Remedy }
 
 fn advice_after(orders: [Order]) -> Advice {
@@ -208,5 +209,25 @@ test "however long one section is left, the advice saves it if a new lining woul
     )
     if trend_of(left.book.markers[section]) == :settled { break }
     if drive_then(left, rescue).caved_in is none { expect survives_advice(left) }
+  }
+}
+
+fn advice_saves(take played: Drive, section: Size) -> Bool {
+  for _ in 0..20 {
+    if played.caved_in is not none or not is_doomed(played, section) { break }
+    played.carry_out(advise(played.book)?.order else break)
+  }
+
+  not is_doomed(played, section)
+}
+
+test "however seldom a lone section was read, the advice saves it at any hour that a remedy would" (
+  neglect: Neglect,
+) {
+  set_time_limit(120s)
+  for stage in neglect.stages() {
+    if Remedy.all.any(remedy => not is_doomed(drive_then(stage, [:reinforce(0, remedy)]), 0)) {
+      expect advice_saves(stage, 0)
+    }
   }
 }

@@ -87,6 +87,21 @@ test "a remedy that a cave-in interrupts stays listed, after the earlier ones" {
   ]
 }
 
+// Other tests use this to reach every hour, and not just those at which an order ends.
+pub fn idle_hour(edit played: Drive) { played.pass_hours(1) }
+
+// Whether a section's real wall has caved in, or will if it gets no more support.
+pub fn is_doomed(played: Drive, section: Size) -> Bool {
+  var wall = copy played.walls[section]
+  strength = played.book.strength(section)
+  for _ in 0..500 {
+    if wall.microns >= 150_000 { return true }
+    wall.pass_hour(strength)
+  }
+
+  false
+}
+
 // The sections whose walls are really gathering speed, whatever their markers show.
 fn speeding_up(played: Drive) -> List<Size> {
   played.book.section_indexes().filter(section => {
