@@ -164,7 +164,8 @@ Also only tested: the guess at the rock ahead, the mountains, times and par, loa
 was saved before there were treatments, the reasons that the advice gives, and that following it
 gets through with no cave-in and no late reading. It avoids a cave-in even after one rash round,
 though not always after several. If one section has been read all along but left to run away, the
-advice saves it whenever a new lining would.
+advice saves it whenever a new lining would. "All along" means that no reading was overdue, however
+few there have been.
 
 Checked at run time: a save that can't be read, or whose mountain number or round length is out of
 range, gives a fresh drive and a warning. A saved order that couldn't be carried out is skipped.
@@ -181,6 +182,9 @@ range, gives a fresh drive and a warning. A saved order that couldn't be carried
 - **The advice reinforces one section at a time,** starting with the one that has closed the most.
   It takes the lightest remedy that would stop that wall, and assumes that dry schist squeezes. If
   several are running away, it can lose one that quicker remedies for the others would have saved.
+- **The advice skips a reading that a wall can't wait for.** It works out where each wall would stop
+  from its rock and its support, which needs no trend. If the strongest remedy that's left would
+  come too late after a reading, it orders that remedy at once.
 - **A reading is overdue** after more than 24 hours, even on a section that has settled.
 - **You may advance against a hold,** once you've confirmed it. The diary records that, and your
   time doesn't count.
@@ -205,9 +209,9 @@ range, gives a fresh drive and a warning. A saved order that couldn't be carried
 
 | Files | What they have |
 |-|-|
-| ground, treatment, condition, support, marker, logbook, records | What the geologist knows and records |
-| creep, squeeze, outlook, planning, treating, reinforcing, advice, par | What's worked out from that, and the time to beat |
-| mountain, wall, drive | The hidden truth, and the orders that are carried out against it |
+| ground, treatment, condition, support, wall, marker, logbook, records | What the geologist knows and records |
+| creep, prognosis, squeeze, outlook, planning, treating, reinforcing, advice, par | What's worked out from that, and the time to beat |
+| mountain, drive | The hidden truth, and the orders that are carried out against it |
 | history, session | The saved orders, their replay, and the page's state |
 | scene, chart, wording, explanation | Geometry and words for the views |
 | app, \*_view and the rest | The views, with their style sheets beside them |

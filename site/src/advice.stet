@@ -5,7 +5,7 @@ import ./ground
 import ./logbook { Logbook }
 import ./marker { shows_acceleration }
 import ./planning
-import ./reinforcing { next_remedy }
+import ./reinforcing { next_remedy, urgent_remedy }
 import ./squeeze
 import ./support { Plan }
 import ./treating { Saving, best_saving }
@@ -18,6 +18,7 @@ pub type Reason =
   | accelerating(Size)
   | awaiting_effect(Size)
   | overdue(Size)
+  | cannot_wait(Size)
   | slowing_too_late(Size)
   | not_settling(Size)
   | no_trend_yet(Size)
@@ -33,6 +34,7 @@ pub fn Reason.troubled_section(self) -> Size? {
     :accelerating(section)
       | :awaiting_effect(section)
       | :overdue(section)
+      | :cannot_wait(section)
       | :slowing_too_late(section)
       | :not_settling(section)
       | :may_be_squeezing(section) => section
@@ -120,7 +122,10 @@ pub fn advise(book: Logbook) -> Advice? {
   claim (result is none) == is_fit_to_hand_over(book)
   claim if result is some(given) { given.order.is_possible(book) }
 
-  if tend_walls(book) is some(advice) { return advice }
+  if tend_walls(book) is some(advice) {
+    return if advice.order is :read_markers { rescue(book) else advice } else { advice }
+  }
+
   if book.meters_left() == 0 { return none }
   next = move_on(book)
   next_reading = book.hour + next.order.hours() + Order.read_markers.hours()
@@ -166,6 +171,17 @@ fn answer_hold(book: Logbook) -> Advice? {
   }
 
   read_because(:overdue(try book.markers.find_where(marker => marker.is_overdue(book.hour))))
+}
+
+// A reading takes time that a wall may not have, whatever the reading is for.
+fn rescue(book: Logbook) -> Advice? {
+  for index in book.section_indexes() {
+    if urgent_remedy(book, index, Order.read_markers.hours()) is some(remedy) {
+      return Advice { order: :reinforce(index, remedy), reason: :cannot_wait(index) }
+    }
+  }
+
+  none
 }
 
 // A wall that has begun to slow down may still be going too fast to stop in time.

@@ -76,8 +76,13 @@ test "the recommended round is the advice's, and with no wall in doubt, a probe 
   for stage in detour.stages() {
     (book, round) = (stage.book, recommend_round(stage.book))
     if advise(book)?.order is some(:advance(plan)) { expect round == plan }
-    is_in_doubt = advise(book)?.reason
-      is some(:may_be_squeezing(_) | :no_trend_yet(_) | :not_settling(_) | :slowing_too_late(_))
+    is_in_doubt = advise(book)?.reason is some(
+      :cannot_wait(_)
+        | :may_be_squeezing(_)
+        | :no_trend_yet(_)
+        | :not_settling(_)
+        | :slowing_too_late(_)
+    )
     if is_on_hold(book) or is_in_doubt or book.meters_left() == 0 {
       expect round is none
     } else if round is none {

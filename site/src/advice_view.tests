@@ -1,5 +1,5 @@
 import test_tabs { BrowserTab, css, open_tab }
-import ./helpers { dig, grout, toward_the_wet_fault }
+import ./helpers { dig, grout, left_in_the_fault, toward_the_wet_fault }
 import ./page_helpers { open_drive, time_used }
 
 with test_tabs
@@ -30,6 +30,15 @@ test "the squeezing schist holds the face, and then gets a heavier class" {
   expect headline(tab) == ["Clear to advance", "Advance 3 m with class IV"]
   expect tab.has_text(css(".why"), "S7 showed that this band squeezes, which adds 8 to its load.")
   expect tab.count(css(".alarm")) == 0
+}
+
+test "a wall that can't wait for a reading is charted, with its lining advised and no round" {
+  tab = open_drive(left_in_the_fault(), mountain: 5)
+  expect time_used(tab) == "70 h" and headline(tab) == ["Look first", "New lining for S4"]
+  expect tab.has_text(css(".why"), "S4 is closing too fast to wait for another reading.")
+  expect tab.texts(css(".flag")) == ["S4"] and tab.count(css(".alarm, .star")) == 0
+  expect tab.texts(css(".recommendation p"))
+    == ["No round is recommended while S4 needs reinforcing."]
 }
 
 test "an advance against a hold has to be confirmed" {

@@ -16,6 +16,7 @@ pub fn explain(advice: Advice, book: Logbook) -> Text {
       "{section_name(section)} has been reinforced, but no reading has shown it slowing yet."
     :overdue(section) =>
       "Nobody knows what {section_name(section)} has done since its last reading."
+    :cannot_wait(section) => "Going by its rock and its support, {section_name(section)} is closing too fast to wait for another reading."
     :slowing_too_late(section) =>
       "{section_name(section)} is slowing down, but its curve says that it would cave in first."
     :not_settling(section) => "The curve for {section_name(section)} doesn't level off safely yet. Another reading will sharpen it."
@@ -79,7 +80,8 @@ fn wall_in_doubt(reason: Reason) -> Text? {
     :may_be_squeezing(section) => "{section_name(section)} may be squeezing"
     :no_trend_yet(section) => "{section_name(section)} is being watched for a trend"
     :not_settling(section) => "{section_name(section)} isn't settling"
-    :slowing_too_late(section) => "{section_name(section)} needs reinforcing"
+    :cannot_wait(section) | :slowing_too_late(section) =>
+      "{section_name(section)} needs reinforcing"
     :accelerating(_) | :awaiting_effect(_) | :overdue(_) => none
     :falling_due(_) | :unprobed | :worth_treating(_) | :all_clear => none
   }

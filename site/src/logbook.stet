@@ -20,6 +20,12 @@ pub fn ProbeHole.has(self, meter: Int) -> Bool { @from <= meter < @to }
 // `section` is a position in the logbook's sections, and `hour` is when the work began.
 pub data Reinforcement { section: Size, remedy: Remedy, hour: Size }
 
+// A section's strength in some hour, where `added` are its reinforcements. Each helps from the hour
+// that it's begun.
+pub fn Section.strength_at(self, added: [Reinforcement], hour: Int) -> Int {
+  @support.strength + added.sum(one => if one.hour <= hour { one.remedy.strength } else { 0 })
+}
+
 // One finished treatment. Its meters are in order, and needn't be next to each other.
 pub data TreatedGround { kind: Treatment, meters: List<Size>, finished_hour: Size }
 

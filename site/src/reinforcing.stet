@@ -2,6 +2,7 @@
 import ./creep { collapse_millimeters }
 import ./ground { full_squeeze }
 import ./logbook { Logbook }
+import ./prognosis { fate_with }
 import ./support { Remedy, thousandths_kept }
 
 // A remedy has to stop a wall this far short of a cave-in, since the fit is only an estimate.
@@ -18,8 +19,21 @@ pub fn next_remedy(book: Logbook, index: Size) -> Remedy? {
     }
   }
 
-  unused = Remedy.all.filter(remedy => not book.has_remedy(index, remedy))
+  unused = unused_remedies(book, index)
   unused.first_where(remedy => stops_in_time(book, index, remedy)) else unused.last()
+}
+
+// The strongest unused remedy, if it would no longer stop a section after this many more hours.
+pub fn urgent_remedy(book: Logbook, index: Size, delay: Size) -> Remedy? {
+  claim if result is some(remedy) { not book.has_remedy(index, remedy) }
+
+  strongest = try unused_remedies(book, index).last()
+  if fate_with(book, index, strongest, book.hour + delay) == :caves_in { strongest } else { none }
+}
+
+// From the lightest to the strongest.
+fn unused_remedies(book: Logbook, index: Size) -> List<Remedy> {
+  Remedy.all.filter(remedy => not book.has_remedy(index, remedy))
 }
 
 // A wall coasts on after it's been reinforced, and farther the less strength there is to spare.

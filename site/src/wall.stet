@@ -1,4 +1,5 @@
-// How a section's walls really move, hour by hour. The geologist only sees this through readings.
+// How a section's walls move, hour by hour. The geologist knows this rule, but sees the real walls
+// only through readings, and isn't told which of them squeeze.
 // It's a toy model, in whole numbers so that a saved drive replays the same way in every browser.
 import ./ground { Rock, full_squeeze, squeeze_after }
 import ./support { thousandths_kept }
@@ -22,6 +23,9 @@ pub type Wall {
 pub fn Wall.new(rock: Rock, load: Int, is_squeezing: Bool = false) -> Wall {
   Wall { load, is_squeezing, speed: first_speed(rock) }
 }
+
+// A wall only ever keeps a share of its speed, so one that has stopped never moves again.
+pub fn Wall.has_stopped(self) -> Bool { @speed == 0 }
 
 pub fn Wall.pass_hour(edit self, strength: Int) {
   claim @microns == old @microns + old @speed
