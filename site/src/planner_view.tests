@@ -165,6 +165,23 @@ test "a known squeeze counts as far as its band is drawn, probed or not, and no 
   expect load_for(in_granite, 3) == "16" and in_granite.count(css(".squeeze")) == 0
 }
 
+test "a section that was dug too light shows a squeeze once it speeds up behind enough support" {
+  set_time_limit(120s)
+  (read_once, read_twice) = (List.filled(1, Order.read_markers), List.filled(2, Order.read_markers))
+  to_the_schist =
+    List.filled(3, dig(4, :shotcrete)) + read_once + [dig(4, :shotcrete), dig(3, :shotcrete)]
+  too_light = read_once + [:probe, dig(3, :shotcrete)] + read_twice
+  tab = open_drive(to_the_schist + too_light + [:reinforce(5, :long_bolts)] + read_once)
+  expect time_used(tab) == "65 h" and load_for(tab, 3) == "30" and tab.count(css(".squeeze")) == 0
+  for _ in 0..2 { tab.press("r") }
+  tab.click("Closed ring for S6")
+  tab.press("r")
+  expect time_used(tab) == "81 h" and load_for(tab, 3) == "38"
+  expect tab.texts(css(".squeeze"))
+    == ["S6 showed that this band squeezes, which adds 8 to its load."]
+  expect line(tab) == "Recommended round: 3 m with class IV, 13 h"
+}
+
 const says_to_probe = "No round is recommended until you probe ahead."
 
 fn line(tab: BrowserTab) -> Text { tab.texts(css(".recommendation p"))[0] }
