@@ -33,6 +33,8 @@ drive is saved in the browser. The rock mechanics are a toy: the numbers are mad
   and then the nearer meter.
 - Grout doesn't stop a squeeze, and schist that was found wet never squeezes. Once a reinforced
   section has shown that its band squeezes, the planner and the advice add 8 to that band's load.
+- A section shows that by accelerating over three readings, all taken since it has had the strength
+  for its load, whatever class it was dug with.
 - The advice recommends a treatment only when it saves more hours of digging than it takes, on
   ground that's already probed. A drain may count the grouting that it allows.
 
@@ -94,9 +96,11 @@ overdue.** This goes by the readings.
   and that "Use it" gives no order, takes no time and changes nothing that's saved. Screenshots
   check the stars in light and dark, chosen or not. Tests in Chromium check that Advance is on the
   first screen at 1280×800, and that the line fits at 390 px.
-- Only tested, and with a known bug: noticing that a band squeezes, and adding that to its load. A
-  squeeze is missed if the section that shows it was first dug with too light a class. The
-  recommended round can then be too light as well (see REVIEWS.md).
+
+**A section is said to show a squeeze only if its rock squeezes.**
+
+- Proved: in an hour when a wall has the strength for its load, only a squeeze can speed it up.
+- Only tested: telling that from the readings, and adding the squeeze to the band's load.
 
 **Only a reading clears an alarm.**
 

@@ -47,8 +47,11 @@ pub fn Marker.is_accelerating(self) -> Bool {
   count >= 3 and speeds_up(@readings[count - 3], @readings[count - 2], @readings[count - 1])
 }
 
-pub fn Marker.has_accelerated(self) -> Bool {
-  any i in 2..@readings.size { speeds_up(@readings[i - 2], @readings[i - 1], @readings[i]) }
+// Whether any three readings in a row, from that hour on, have shown acceleration.
+pub fn Marker.has_accelerated(self, since: Size = 0) -> Bool {
+  any i in 2..@readings.size {
+    @readings[i - 2].hour >= since and speeds_up(@readings[i - 2], @readings[i - 1], @readings[i])
+  }
 }
 
 // The two speeds are compared by cross-multiplying, which rounds nothing.

@@ -88,18 +88,20 @@ fn careful_plans(ahead: [Condition]) -> List<Plan> {
   plans
 }
 
-// A section in the same band as the face that had to be reinforced, though its class should have
+// A reinforced section in the same band as the face, which sped up while its support should have
 // been enough. It shows that this band presses harder than it looks.
 pub fn squeezed_section(book: Logbook, line: [Ground]) -> Size? {
   book.reinforcements.map(added => added.section).last_where(index => {
     band_at(line, book.worst_meter(book.sections[index])).has(book.face)
-      and not is_too_light(book, index)
-      and book.markers[index].has_accelerated()
+      and shows_squeeze(book, index)
   })
 }
 
-// Whether a section's initial class is less than the ground that it exposed calls for.
-fn is_too_light(book: Logbook, index: Size) -> Bool {
-  section = book.sections[index]
-  book.load(section) > section.support.strength
+// Only the readings since a section has had the strength for its load can show a squeeze.
+fn shows_squeeze(book: Logbook, index: Size) -> Bool {
+  (section, marker) = (book.sections[index], book.markers[index])
+  (load, added) = (book.load(section), book.reinforcements_of(index))
+  first_held =
+    marker.readings.first_where(reading => section.strength_at(added, reading.hour) >= load)
+  first_held is some(reading) and marker.has_accelerated(since: reading.hour)
 }

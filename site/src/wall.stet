@@ -33,6 +33,9 @@ pub fn Wall.pass_hour(edit self, strength: Int) {
   // A wall that's supported for the worst never speeds up.
   claim if strength >= @load + full_squeeze { @speed <= old @speed }
 
+  // Only a squeeze can speed up a wall that has the strength for its load.
+  claim if strength >= @load and @speed > old @speed { @is_squeezing }
+
   @age += 1
   @microns += @speed
   squeeze = if @is_squeezing { squeeze_after(@age) } else { 0 }
