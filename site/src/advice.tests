@@ -1,8 +1,8 @@
 import ./detours { Detour, advise_up_to }
 import ./drive { Drive, is_doomed, probe_length }
 import ./helpers {
-  advised_after, bolted_too_late, dig, drive_after, drive_on, drive_then, grout, left_in_the_fault,
-  meters_of, up_to_the_schist,
+  advised_after, bolted_in_time, bolted_too_late, dig, drive_after, drive_on, drive_then, grout, left_in_the_fault,
+  meters_of, ringed_in_time, up_to_the_schist,
 }
 import ./mountain { Mountain, MountainNumber }
 import ./neglect { Neglect }
@@ -191,6 +191,17 @@ test "a wall that can't wait for its third reading gets a new lining at once" {
   ended = after_advice(played)
   expect is_handed_over(ended)
   expect ended.book.markers[3].latest().millimeters().to_fixed(1) == "137.8"
+}
+
+test "a wall that's safely reinforced gets no other remedy" {
+  (played, section, hour, final) = each<(Drive, Size, Int, Text)>(
+    (drive_on(8, bolted_in_time()), 2, 46, "37.5"),
+    (drive_on(5, ringed_in_time()), 3, 79, "121.1"),
+  )
+  ended = after_advice(played)
+  expect played.book.hour == hour and is_handed_over(ended)
+  expect ended.book.reinforcements_of(section) == played.book.reinforcements_of(section)
+  expect ended.book.markers[section].latest().millimeters().to_fixed(1) == final
 }
 
 test "however long one section is left, the advice saves it if a new lining would" (

@@ -1,4 +1,8 @@
 import test_tabs { BrowserTab, css, open_tab }
+import ./drive { Order }
+import ./helpers { bolted_in_time, bolted_too_late, ringed_in_time }
+import ./mountain { MountainNumber }
+import ./page_helpers { open_drive }
 
 with test_tabs
 
@@ -63,4 +67,27 @@ test "only a late marker is ringed, and a click on a section charts it" {
   expect tab.count(css(".lamps .overdue")) == 1
   tab.click(css(".dug[data-support=spot_bolts]"))
   expect tab.texts(css(".flag")) == ["S5"]
+}
+
+// These walls really stop at 37.5 mm and 121.1 mm.
+test "a wall that's safely reinforced is shown to be settling, near where it really stops" {
+  set_time_limit(120s)
+  (mountain, orders, name, final) = each<(MountainNumber, List<Order>, Text, F64)>(
+    (8, bolted_in_time(), "S3", 37.5),
+    (5, ringed_in_time(), "S4", 121.1),
+  )
+  tab = open_drive(orders, mountain: mountain)
+  while tab.texts(css(".flag")) != [name] { tab.click("Previous section") }
+  expect tab.texts(css(".creep .trend")) == ["Settling"] and not tab.screen().contains("cave in")
+  expect (levels_off_at(tab) - final).abs() < 1.5
+}
+
+test "a wall that was bolted too late is still said to be heading for a cave-in" {
+  tab = open_drive(bolted_too_late())
+  expect tab.texts(css(".creep .trend")) == ["Not settling"] and levels_off_at(tab) >= 150.0
+  expect tab.screen().contains("cave in")
+}
+
+fn levels_off_at(tab: BrowserTab) -> F64 {
+  figures(tab)[2].replace(" mm", "").to_float() else panic("the curve doesn't level off")
 }

@@ -107,6 +107,20 @@ pub fn left_in_the_fault() -> List<Order> {
   advised_on(5, 5) + [dig(2, :spot_bolts), :probe, arches, :read_markers, arches, arches]
 }
 
+// On mountain 8, these leave S3 safely bolted at hour 46.
+pub fn bolted_in_time() -> List<Order> {
+  advised_on(8, 4)
+    + [dig(1, :girders), :read_markers, :probe, :read_markers]
+    + [:reinforce(2, :long_bolts), :read_markers, :read_markers]
+}
+
+// On mountain 5, these leave S4 safe behind a closed ring at hour 79.
+pub fn ringed_in_time() -> List<Order> {
+  advised_on(5, 5)
+    + [dig(1, :girders), :probe, grout, :read_markers, drain, dig(2, :arches), :read_markers]
+    + [:reinforce(3, :closed_ring), :read_markers, :read_markers]
+}
+
 // On mountain 1, these leave S1 slowing at hour 85, but too late to stop short of a cave-in.
 pub fn bolted_too_late() -> List<Order> {
   [Order.probe, dig(4, :spot_bolts)]
