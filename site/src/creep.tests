@@ -1,4 +1,7 @@
+import ./advice { advise }
+import ./drive { is_doomed }
 import ./helpers { marker_with }
+import ./neglect { Neglect }
 
 fn curve_for(readings: [(Size, Size)]) -> Curve {
   fit(marker_with(readings).readings) else panic("there are too few readings")
@@ -33,4 +36,29 @@ test "each trend" {
 
 test "a wall that would cave in before it leveled off isn't settling" {
   expect trend_of(marker_with([(10, 80_000), (20, 120_000)])) == :creeping
+}
+
+test "a wall that will stop is neither said to be caving in, nor given a remedy" (
+  neglect: Neglect,
+) {
+  set_time_limit(120s)
+  for stage in neglect.stages() {
+    (book, marker) = (stage.book, stage.book.markers[0])
+    is_unread = book.reinforcements.any(added => added.hour >= marker.latest().hour)
+    if is_doomed(stage, 0) or (neglect.ground.may_squeeze() and is_unread) { continue }
+    if fit(marker.readings)?.final_millimeters() is some(final) { expect final < 150.0 }
+    expect advise(book)?.order is not some(:reinforce(0, _))
+  }
+}
+
+test "a wall that will cave in isn't said to be settling, unless a squeeze has yet to turn it" (
+  neglect: Neglect,
+) {
+  set_time_limit(120s)
+  for stage in neglect.stages() {
+    will_turn = stage.mountain.squeezing.has(0) and stage.book.shortfall(0) + 8 > 0
+    if is_doomed(stage, 0) and not will_turn {
+      expect trend_of(stage.book.markers[0]) is not (:settling | :settled)
+    }
+  }
 }
