@@ -152,7 +152,8 @@ anything about rock that's only inferred.**
   at least three readings, isn't accelerating, and has a fitted curve that levels off below 150 mm.
   The rows for the markers' table have each section's own trend and deadline.
 - Only tested: fitting the curve and finding where it levels off, telling "Settling" from "Settled",
-  and that the walls really do hold after a handover.
+  and that the walls really do hold after a handover. So is working out whether a wall will stop,
+  and that one which will isn't said to be caving in, or given another remedy.
 
 **The true rock appears only when no more orders can be given.**
 
@@ -189,6 +190,13 @@ range, gives a fresh drive and a warning. A saved order that couldn't be carried
 - **The advice skips a reading that a wall can't wait for.** It works out where each wall would stop
   from its rock and its support, which needs no trend. If the strongest remedy that's left would
   come too late after a reading, it orders that remedy at once.
+- **A reinforced wall's curve starts at its latest remedy,** once it has three readings from that
+  hour on. Until then the curve takes in earlier readings, and may level off too high. If the rock
+  and the support say that the wall will stop, no curve that points to a cave-in is shown or acted
+  on. The wall is "Not settling" until a reading sharpens it. An alarm keeps its curve.
+- **Where the logbook can't settle it, the page errs toward safety.** Dry schist is taken to squeeze
+  until a reading shows that its wall has closed less than it would have then. So a wall there that
+  hasn't been read since its remedy may be said to be caving in, or get one remedy too many.
 - **A reading is overdue** after more than 24 hours, even on a section that has settled.
 - **You may advance against a hold,** once you've confirmed it. The diary records that, and your
   time doesn't count.

@@ -76,8 +76,8 @@ pub fn recommend_round(book: Logbook) -> Plan? {
 
 // The tunnel is through, and every section is settling or settled, by a reading that isn't overdue.
 pub spec fn is_fit_to_hand_over(book: Logbook) -> Bool {
-  book.face == ground.tunnel_length and every marker in book.markers {
-    (trend_of(marker) is :settling | :settled) and book.hour - marker.latest().hour <= 24
+  book.face == ground.tunnel_length and every index, marker in book.markers {
+    (trend_of(book, index) is :settling | :settled) and book.hour - marker.latest().hour <= 24
   }
 }
 
@@ -186,8 +186,8 @@ fn rescue(book: Logbook) -> Advice? {
 
 // A wall that has begun to slow down may still be going too fast to stop in time.
 fn avert_cave_in(book: Logbook) -> Advice? {
-  for index, marker in book.markers {
-    final = creep.fit(marker.readings)?.final_millimeters() else continue
+  for index in book.section_indexes() {
+    final = creep.curve_of(book, index)?.final_millimeters() else continue
     if final >= creep.collapse_millimeters and next_remedy(book, index) is some(remedy) {
       return Advice { order: :reinforce(index, remedy), reason: :slowing_too_late(index) }
     }
@@ -199,12 +199,12 @@ fn avert_cave_in(book: Logbook) -> Advice? {
 // Something short of a hold that another reading would clear up.
 fn doubt(book: Logbook) -> Reason? {
   proved require not is_on_hold(book)
-  spec are_all_settling = every marker in book.markers { trend_of(marker) is :settling | :settled }
+  spec are_all_settling = every index in 0..book.markers.size { trend_of(book, index) is :settling | :settled }
   claim if are_all_settling { result is none }
   claim if result is none and book.meters_left() == 0 { are_all_settling }
 
-  for index, marker in book.markers {
-    match trend_of(marker) {
+  for index in 0..book.markers.size {
+    match trend_of(book, index) {
       :creeping => return :not_settling(index)
       :too_early if needs_watching(book, index) => return :no_trend_yet(index)
       else => {}

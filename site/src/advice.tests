@@ -223,7 +223,7 @@ test "however long one section is left, the advice saves it if a new lining woul
       played,
       her_remedy.map(remedy => [Order.reinforce(section, remedy)] + twice) else [],
     )
-    if trend_of(left.book.markers[section]) == :settled { break }
+    if trend_of(left.book, section) == :settled { break }
     if drive_then(left, rescue).caved_in is none { expect survives_advice(left) }
   }
 }

@@ -1,5 +1,7 @@
 // Fits a creep curve to a marker's readings, to see whether the wall is settling and where.
-import ./marker { Marker, Reading, collapse_microns, speeds_up }
+import ./logbook { Logbook }
+import ./marker { Reading, collapse_microns, speeds_up }
+import ./prognosis { fate_of }
 
 pub const collapse_millimeters = F64(collapse_microns) / 1000.0
 
@@ -27,11 +29,35 @@ pub fn Curve.final_millimeters(self) -> F64? {
   if @growth <= slowest_fade { @start.millimeters() - @speed / @growth } else { none }
 }
 
+// Where it levels off, if that's short of a cave-in.
+fn Curve.safe_final_millimeters(self) -> F64? {
+  final = try @final_millimeters()
+
+  // Put this way round, a fit that isn't a number can't pass for a safe one.
+  if final < collapse_millimeters { final } else { none }
+}
+
 // How far a wall moves in this many hours, if its speed starts at 1.
 fn shape(growth: F64, hours: F64) -> F64 { (growth * hours).expm1() / growth }
 
+// The curve that the page shows and the advice goes by. A fit lags behind a remedy, so one that
+// points to a cave-in is left out if the wall is known to stop. An alarm keeps its curve.
+pub fn curve_of(book: Logbook, index: Size) -> Curve? {
+  curve = try fit_section(book, index)
+  if curve.safe_final_millimeters() is not none or book.markers[index].is_accelerating() {
+    return curve
+  }
+
+  if fate_of(book, index) == :stops { none } else { curve }
+}
+
+// A remedy changes how fast a wall slows, so the fit drops the earlier readings as soon as it can.
+pub fn fit_section(book: Logbook, index: Size) -> Curve? {
+  fit(book.readings_since_remedy(index)) else fit(book.markers[index].readings)
+}
+
 // The least-squares curve through the latest readings. It takes three of them.
-pub fn fit(readings: [Reading]) -> Curve? {
+fn fit(readings: [Reading]) -> Curve? {
   if readings.size < 3 { return none }
   phase = latest_phase(readings)
   growths.map(growth => fit_speed(phase, growth)).min_by(curve => squared_error(curve, phase))
@@ -78,26 +104,27 @@ pub table Trend | label: Str {
   settled       | "Settled"
 }
 
-pub fn trend_of(marker: Marker) -> Trend {
+pub fn trend_of(book: Logbook, index: Size) -> Trend {
+  spec watched = book.markers[index]
+
   // A fit can't smooth an alarm away.
-  claim (result == :accelerating) == marker.is_accelerating()
-  claim (result == :too_early) == (marker.readings.size < 3)
+  claim (result == :accelerating) == watched.is_accelerating()
+  claim (result == :too_early) == (watched.readings.size < 3)
 
   // A wall is settling when it isn't speeding up, and its curve levels off short of a cave-in.
   claim (result is :settling | :settled)
-    == (not marker.is_accelerating() and levels_off_safely(marker))
+    == (not watched.is_accelerating() and levels_off_safely(book, index))
 
+  marker = book.markers[index]
   if marker.is_accelerating() { return :accelerating }
-  curve = fit(marker.readings) else return :too_early
-  final = curve.final_millimeters() else return :creeping
-
-  // Put this way round, a fit that isn't a number can't pass for a safe one.
-  if not (final < collapse_millimeters) { return :creeping }
+  if marker.readings.size < 3 { return :too_early }
+  curve = curve_of(book, index) else return :creeping
+  final = curve.safe_final_millimeters() else return :creeping
   if final - marker.latest().millimeters() < settled_within { :settled } else { :settling }
 }
 
-spec fn levels_off_safely(marker: Marker) -> Bool {
-  fit(marker.readings) is some(curve)
+spec fn levels_off_safely(book: Logbook, index: Size) -> Bool {
+  curve_of(book, index) is some(curve)
     and curve.growth < 0.0
     and curve.final_millimeters() is some(final)
     and final < 150.0

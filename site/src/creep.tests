@@ -1,6 +1,6 @@
 import ./advice { advise }
 import ./drive { is_doomed }
-import ./helpers { marker_with }
+import ./helpers { marker_with, meters_of }
 import ./neglect { Neglect }
 
 fn curve_for(readings: [(Size, Size)]) -> Curve {
@@ -25,17 +25,29 @@ test "the fit starts again where the wall turned" {
   expect curve.final_millimeters()?.to_fixed(1) == "19.0"
 }
 
+// The trend of a section that was dug at hour 0, and has these later readings.
+fn trend_for(readings: [(Size, Size)]) -> Trend {
+  var book = Logbook()
+  book.record_advance(meters_of(4, :gneiss), :shotcrete)
+  for (hour, microns) in readings {
+    while book.hour < hour { book.pass_hour() }
+    book.record_reading(0, microns)
+  }
+
+  trend_of(book, 0)
+}
+
 test "each trend" {
-  expect trend_of(marker_with([(10, 8000)])) == :too_early
-  expect trend_of(marker_with([(10, 8000), (20, 16_001)])) == :accelerating
-  expect trend_of(marker_with([(10, 100), (20, 200)])) == :creeping
-  expect trend_of(marker_with([(10, 8000), (20, 12_000)])) == :settling
-  expect trend_of(marker_with([(10, 8000), (60, 15_750)])) == :settled
-  expect trend_of(marker_with([(10, 0), (20, 0)])) == :settled
+  expect trend_for([(10, 8000)]) == :too_early
+  expect trend_for([(10, 8000), (20, 16_001)]) == :accelerating
+  expect trend_for([(10, 100), (20, 200)]) == :creeping
+  expect trend_for([(10, 8000), (20, 12_000)]) == :settling
+  expect trend_for([(10, 8000), (60, 15_750)]) == :settled
+  expect trend_for([(10, 0), (20, 0)]) == :settled
 }
 
 test "a wall that would cave in before it leveled off isn't settling" {
-  expect trend_of(marker_with([(10, 80_000), (20, 120_000)])) == :creeping
+  expect trend_for([(10, 80_000), (20, 120_000)]) == :creeping
 }
 
 test "a wall that will stop is neither said to be caving in, nor given a remedy" (
@@ -46,7 +58,7 @@ test "a wall that will stop is neither said to be caving in, nor given a remedy"
     (book, marker) = (stage.book, stage.book.markers[0])
     is_unread = book.reinforcements.any(added => added.hour >= marker.latest().hour)
     if is_doomed(stage, 0) or (neglect.ground.may_squeeze() and is_unread) { continue }
-    if fit(marker.readings)?.final_millimeters() is some(final) { expect final < 150.0 }
+    if curve_of(book, 0)?.final_millimeters() is some(final) { expect final < 150.0 }
     expect advise(book)?.order is not some(:reinforce(0, _))
   }
 }
@@ -58,7 +70,7 @@ test "a wall that will cave in isn't said to be settling, unless a squeeze has y
   for stage in neglect.stages() {
     will_turn = stage.mountain.squeezing.has(0) and stage.book.shortfall(0) + 8 > 0
     if is_doomed(stage, 0) and not will_turn {
-      expect trend_of(stage.book.markers[0]) is not (:settling | :settled)
+      expect trend_of(stage.book, 0) is not (:settling | :settled)
     }
   }
 }

@@ -29,7 +29,7 @@ pub view CreepPanel() {
 
 view SectionCreep(index: Size) {
   live watched = session.book.markers[index]
-  live curve = creep.fit(@watched.readings)
+  live curve = creep.curve_of(session.book, index)
 
   <Heading index={index}/>
   <div class="plot" data-trend={session.trends[index]}>

@@ -211,6 +211,13 @@ pub fn Logbook.reinforcements_of(self, section: Size) -> List<Reinforcement> {
   @reinforcements.filter(added => added.section == section)
 }
 
+// A section's readings since its latest remedy was begun, or all of them if it has had none.
+pub fn Logbook.readings_since_remedy(self, section: Size) -> [Reading] {
+  began = @reinforcements_of(section).last()?.hour else 0
+  readings = @markers[section].readings
+  readings[readings.partition_point(reading => reading.hour < began)..]
+}
+
 pub fn Logbook.has_remedy(self, section: Size, remedy: Remedy) -> Bool {
   @reinforcements.any(added => added.section == section and added.remedy == remedy)
 }

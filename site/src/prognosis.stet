@@ -7,10 +7,19 @@ import ./wall { Wall }
 
 pub type Fate = stops | caves_in
 
-// What comes of a wall if it gets this remedy at that hour, and nothing else. It's none if the rock
-// and the support don't account for the latest reading.
+// What comes of a wall if it's left as it is.
+pub fn fate_of(book: Logbook, index: Size) -> Fate? {
+  fate_behind(book, index, book.reinforcements_of(index))
+}
+
+// What comes of it if it also gets this remedy at that hour.
 pub fn fate_with(book: Logbook, index: Size, remedy: Remedy, hour: Size) -> Fate? {
-  added = book.reinforcements_of(index) + [Reinforcement { section: index, remedy, hour }]
+  planned = Reinforcement { section: index, remedy, hour }
+  fate_behind(book, index, book.reinforcements_of(index) + [planned])
+}
+
+// It's none if the rock and the support don't account for the latest reading.
+fn fate_behind(book: Logbook, index: Size, added: [Reinforcement]) -> Fate? {
   section = book.sections[index]
   ground = book.worst_ground(section)
   latest = book.markers[index].latest()

@@ -21,14 +21,14 @@ pub fn marker_rows(book: Logbook) -> List<MarkerRow> {
   claim result.size == book.sections.size
   claim every index, marker in book.markers {
     (result[index].section, result[index].trend, result[index].hours_left)
-      == (index, creep.trend_of(marker), marker.latest().hour + 24 - book.hour)
+      == (index, creep.trend_of(book, index), marker.latest().hour + 24 - book.hour)
   }
 
   book.section_indexes().map(section => {
     marker = book.markers[section]
     MarkerRow {
       section,
-      trend: creep.trend_of(marker),
+      trend: creep.trend_of(book, section),
       closed: marker.latest().millimeters(),
       speed: marker.speed(),
       readings: marker.readings.size,

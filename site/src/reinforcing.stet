@@ -13,12 +13,7 @@ const margin_millimeters = 10.0
 pub fn next_remedy(book: Logbook, index: Size) -> Remedy? {
   claim if result is some(remedy) { not book.has_remedy(index, remedy) }
 
-  if book.reinforcements_of(index).last() is some(latest) {
-    if book.markers[index].readings.count(reading => reading.hour >= latest.hour) < 3 {
-      return none
-    }
-  }
-
+  if book.readings_since_remedy(index).size < 3 { return none }
   unused = unused_remedies(book, index)
   unused.first_where(remedy => stops_in_time(book, index, remedy)) else unused.last()
 }
@@ -41,7 +36,7 @@ fn stops_in_time(book: Logbook, index: Size, remedy: Remedy) -> Bool {
   squeeze = if book.worst_ground(book.sections[index]).may_squeeze() { full_squeeze } else { 0 }
   spare = remedy.strength - book.shortfall(index) - squeeze
   if spare < 0 { return false }
-  curve = creep.fit(book.markers[index].readings) else panic("trouble takes three readings to show")
+  curve = creep.fit_section(book, index) else panic("trouble takes three readings to show")
   closed = curve.millimeters_at(F64(book.hour))
   speed = curve.millimeters_at(F64(book.hour + 1)) - closed
   coasting = speed * 1000.0 / F64(1000 - thousandths_kept(spare))
