@@ -189,7 +189,8 @@ range, gives a fresh drive and a warning. A saved order that couldn't be carried
   several are running away, it can lose one that quicker remedies for the others would have saved.
 - **The advice skips a reading that a wall can't wait for.** It works out where each wall would stop
   from its rock and its support, which needs no trend. If the strongest remedy that's left would
-  come too late after a reading, it orders that remedy at once.
+  come too late after a reading, it orders that remedy at once, unless that wall's reading is
+  overdue.
 - **A reinforced wall's curve starts at its latest remedy,** once it has three readings from that
   hour on. Until then the curve takes in earlier readings, and may level off too high. If the rock
   and the support say that the wall will stop, no curve that points to a cave-in is shown or acted

@@ -173,9 +173,11 @@ fn answer_hold(book: Logbook) -> Advice? {
   read_because(:overdue(try book.markers.find_where(marker => marker.is_overdue(book.hour))))
 }
 
-// A reading takes time that a wall may not have, whatever the reading is for.
+// A reading takes time that a wall may not have, whatever the reading is for. An overdue wall is
+// read all the same, since fearing the worst of it would take hours from those in real trouble.
 fn rescue(book: Logbook) -> Advice? {
-  for index in book.section_indexes() {
+  for index, marker in book.markers {
+    if marker.is_overdue(book.hour) { continue }
     if urgent_remedy(book, index, Order.read_markers.hours()) is some(remedy) {
       return Advice { order: :reinforce(index, remedy), reason: :cannot_wait(index) }
     }
@@ -199,7 +201,10 @@ fn avert_cave_in(book: Logbook) -> Advice? {
 // Something short of a hold that another reading would clear up.
 fn doubt(book: Logbook) -> Reason? {
   proved require not is_on_hold(book)
-  spec are_all_settling = every index in 0..book.markers.size { trend_of(book, index) is :settling | :settled }
+  spec are_all_settling = every index in 0..book.markers.size {
+    trend_of(book, index) is :settling | :settled
+  }
+
   claim if are_all_settling { result is none }
   claim if result is none and book.meters_left() == 0 { are_all_settling }
 

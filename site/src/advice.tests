@@ -1,8 +1,8 @@
 import ./detours { Detour, advise_up_to }
 import ./drive { Drive, is_doomed, probe_length }
 import ./helpers {
-  advised_after, bolted_in_time, bolted_too_late, dig, drive_after, drive_on, drive_then, grout, left_in_the_fault,
-  meters_of, ringed_in_time, up_to_the_schist,
+  advised_after, bolted_in_time, bolted_too_late, dig, drive_after, drive_on, drive_then, grout,
+  left_in_the_fault, meters_of, ringed_in_time, up_to_the_schist,
 }
 import ./mountain { Mountain, MountainNumber }
 import ./neglect { Neglect }
@@ -191,6 +191,15 @@ test "a wall that can't wait for its third reading gets a new lining at once" {
   ended = after_advice(played)
   expect is_handed_over(ended)
   expect ended.book.markers[3].latest().millimeters().to_fixed(1) == "137.8"
+}
+
+test "schist that's long overdue is read, and isn't relined just in case it has squeezed" {
+  var book = Logbook()
+  book.record_advance(meters_of(3, :schist), :girders)
+  for hour in 1..=100 {
+    book.pass_hour()
+    if hour > 24 { expect advise(book) == read_because(:overdue(0)) }
+  }
 }
 
 test "a wall that's safely reinforced gets no other remedy" {
