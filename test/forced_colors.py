@@ -50,11 +50,18 @@ async function look(png, selector) {
       range.selectNode(walker.currentNode)
       if (!text) continue
 
-      // Whichever is commoner, the first two shades are the ink and what it's written on.
-      const [first, second = first] = shades(range.getBoundingClientRect())
-      words[text] = { on_plate: contrast(first, second), on_button: contrast(second, fill) }
+      // A numeral's box can have more of its border in it than of its ink.
+      const [plate, ...others] = shades(range.getBoundingClientRect()).slice(0, 3)
+      const ink = others.sort((a, b) => contrast(b, plate) - contrast(a, plate))[0] ?? plate
+      words[text] = { on_plate: contrast(ink, plate), on_button: contrast(ink, fill) }
     }
-    return { fill, words, is_chosen: button.ariaPressed == "true" }
+
+    // The middle of a star is solid.
+    const stars = [...button.querySelectorAll(".star")].map(star => {
+      const { x, y, width, height } = star.getBoundingClientRect()
+      return contrast(shades({ x: x + width / 2, y: y + height / 2, width: 1, height: 1 })[0], fill)
+    })
+    return { fill, words, stars }
   })
 }
 """
@@ -116,7 +123,7 @@ def open_page(browser, scheme):
     browser.call("Emulation.setEmulatedMedia",
                  features=[{"name": name, "value": value} for name, value in features.items()])
     browser.call("Emulation.setDeviceMetricsOverride",
-                 width=1280, height=1300, deviceScaleFactor=3, mobile=False)
+                 width=1280, height=1600, deviceScaleFactor=3, mobile=False)
     browser.call("Page.navigate", url=os.environ["URL"])
     browser.wait_for(".classes button")
     browser.run(HELPERS)
@@ -137,6 +144,21 @@ def class_faults(browser):
             yield f"the button for {name} has a contrast of {standing:.1f} with the others"
 
 
+def button_faults(browser):
+    """Looks at every button, chosen or not, during a drive and at its end."""
+    for label, sign in [("Follow the advice", ".star"), ("Follow the advice", ".dug"),
+                        ("New drive", "dialog"), ("stop and see", ".debrief")]:
+        browser.run(f"[...document.querySelectorAll('button')].find(it => it.innerText.includes({label!r})).click()")
+        browser.wait_for(sign)
+        for button in browser.look("dialog button:enabled" if sign == "dialog" else "button:enabled"):
+            for text, contrasts in button["words"].items():
+                if contrasts["on_plate"] < READABLE:
+                    yield f"{text} has a contrast of {contrasts['on_plate']:.1f}"
+            for contrast in button["stars"]:
+                if contrast < DISTINCT:
+                    yield f"the star on {' '.join(button['words'])} has a contrast of {contrast:.1f}"
+
+
 def main():
     names = [os.environ.get("CHROME_PATH", "chromium"), "chrome-headless-shell", "google-chrome"]
     program = next(filter(shutil.which, names), None) or sys.exit("there's no Chromium")
@@ -152,6 +174,7 @@ def main():
         try:
             open_page(browser, scheme)
             faults += [f"{scheme}: {fault}" for fault in class_faults(browser)]
+            faults += [f"{scheme}: {fault}" for fault in button_faults(browser)]
         finally:
             browser.close()
             shutil.rmtree(profile, ignore_errors=True)
