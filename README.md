@@ -95,7 +95,8 @@ overdue.** This goes by the readings.
 - Only tested: which round it is when the advice has another job first. So are the line, the stars,
   and that "Use it" gives no order, takes no time and changes nothing that's saved. Screenshots
   check the stars in light and dark, chosen or not. Tests in Chromium check that Advance is on the
-  first screen at 1280×800, and that the line fits at 390 px.
+  first screen at 1280×800, and that the line fits at 390 px. With high contrast emulated, in dark
+  and light, a script checks that the buttons can be read and that the chosen class stands out.
 
 **A section is said to show a squeeze only if its rock squeezes.**
 

@@ -50,9 +50,7 @@ async function look(png, selector) {
       range.selectNode(walker.currentNode)
       if (!text) continue
 
-      // A numeral's box can have more of its border in it than of its ink.
-      const [plate, ...others] = shades(range.getBoundingClientRect()).slice(0, 3)
-      const ink = others.sort((a, b) => contrast(b, plate) - contrast(a, plate))[0] ?? plate
+      const [plate, ink = plate] = shades(range.getBoundingClientRect())
       words[text] = { on_plate: contrast(ink, plate), on_button: contrast(ink, fill) }
     }
 

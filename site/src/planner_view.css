@@ -52,6 +52,15 @@ button .star { position: absolute; top: 2px; right: 2px; margin: 0 }
 
 .classes [aria-pressed="true"] { border-color: var(--ring); background: var(--selected); box-shadow: 0 0 0 1px var(--ring) }
 
+/* The look has a chosen button keep its own colors in high contrast, so they have to be the system's. */
+@media (forced-colors: active) {
+  .classes [aria-pressed="true"] { border-color: Highlight; background: Highlight; color: HighlightText; box-shadow: none }
+  .star { color: inherit }
+
+  /* With colors of its own, a newly chosen numeral can be left dark on Chromium's black plate. */
+  .numeral { forced-color-adjust: auto }
+}
+
 /* On a laptop, the planner is wider and shorter, so that Advance is on the first screen. */
 @media (width > 1240px) and (height < 1000px) {
   :global(.desk):has(> .planner) { grid-template-columns: 3fr 4.7fr 4.3fr }
