@@ -42,6 +42,11 @@ pub fn Reason.troubled_section(self) -> Size? {
   }
 }
 
+// Every other reason is a hold, or a wall in doubt.
+spec fn doubts_no_wall(reason: Reason) -> Bool {
+  reason is :falling_due(_) | :unprobed | :worth_treating(_) | :all_clear
+}
+
 pub data Advice { order: Order, reason: Reason }
 
 // Whether the face should stand still.
@@ -103,7 +108,7 @@ pub fn advise(book: Logbook) -> Advice? {
 
   // The planner has a round only beside advice that doubts no wall. It then always has one, if the
   // next 6 m, or all that's left, has been probed.
-  claim if result?.reason is some(:falling_due(_) | :unprobed | :worth_treating(_) | :all_clear) {
+  claim if result is some(given) and doubts_no_wall(given.reason) {
     if book.probed_ahead().size >= min(6, book.meters_left()) > 0 {
       recommend_round(book) is not none
     }
@@ -137,6 +142,8 @@ fn read_because(reason: Reason) -> Advice { Advice { order: :read_markers, reaso
 
 // The advice during a hold, or about a wall in doubt. It comes before any work at the face.
 fn tend_walls(book: Logbook) -> Advice? {
+  claim if result is some(given) { not doubts_no_wall(given.reason) }
+
   if answer_hold(book) is some(advice) { return advice }
   if doubt(book) is some(reason) { return avert_cave_in(book) else read_because(reason) }
   if book.meters_left() == 0 { return none }
@@ -176,6 +183,8 @@ fn answer_hold(book: Logbook) -> Advice? {
 // A reading takes time that a wall may not have, whatever the reading is for. An overdue wall is
 // read all the same, since fearing the worst of it would take hours from those in real trouble.
 fn rescue(book: Logbook) -> Advice? {
+  claim if result is some(given) { given.reason is :cannot_wait(_) }
+
   for index, marker in book.markers {
     if marker.is_overdue(book.hour) { continue }
     if urgent_remedy(book, index, Order.read_markers.hours()) is some(remedy) {
