@@ -198,7 +198,8 @@ range, gives a fresh drive and a warning. A saved order that couldn't be carried
   on. The wall is "Not settling" until a reading sharpens it. An alarm keeps its curve.
 - **Where the logbook can't settle it, the page errs toward safety.** Dry schist is taken to squeeze
   until a reading shows that its wall has closed less than it would have then. So a wall there that
-  hasn't been read since its remedy may be said to be caving in, or get one remedy too many.
+  hasn't been read since its remedy may be said to be caving in, or get remedies that it turns out
+  not to need. Those take hours from any other section that's running away.
 - **A reading is overdue** after more than 24 hours, even on a section that has settled.
 - **You may advance against a hold,** once you've confirmed it. The diary records that, and your
   time doesn't count.

@@ -82,10 +82,15 @@ test "a wall that's safely reinforced is shown to be settling, near where it rea
   expect (levels_off_at(tab) - final).abs() < 1.5
 }
 
-test "a wall that was bolted too late is still said to be heading for a cave-in" {
+test "a wall that was bolted too late is said to be heading for a cave-in, until it's relined" {
+  set_time_limit(120s)
   tab = open_drive(bolted_too_late())
   expect tab.texts(css(".creep .trend")) == ["Not settling"] and levels_off_at(tab) >= 150.0
-  expect tab.screen().contains("cave in")
+  expect tab.screen().contains("cave in") and tab.count(css(".fit")) == 1
+  tab.click("New lining for S1")
+  expect tab.texts(css(".creep .trend")) == ["Not settling"] and figures(tab)[2] == "–"
+  expect not tab.screen().contains("cave in") and tab.count(css(".fit")) == 0
+  expect tab.texts(css(".recommendation p")) == ["No round is recommended while S1 isn't settling."]
 }
 
 fn levels_off_at(tab: BrowserTab) -> F64 {

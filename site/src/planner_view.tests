@@ -365,7 +365,7 @@ test "the last round is recommended, and then there's no line" {
 test "on a laptop, Advance is on the first screen, and stays put whatever round she chooses" {
   set_time_limit(180s)
 
-  // In the last four, the words for the ground and for the line run to a second row.
+  // In some, the words for the ground or for the line run to a second row, or a squeeze adds one.
   treated: List<Order> = [:read_markers, grout, drain, grout, :read_markers, dig(5, :spot_bolts)]
   (mountain, orders) = each<(MountainNumber, List<Order>)>(
     (1, []),
