@@ -116,13 +116,13 @@ class QuietHandler(http.server.SimpleHTTPRequestHandler):
         pass
 
 
-def open_page(browser, scheme):
+def open_page(browser, address, scheme):
     features = {"forced-colors": "active", "prefers-color-scheme": scheme}
     browser.call("Emulation.setEmulatedMedia",
                  features=[{"name": name, "value": value} for name, value in features.items()])
     browser.call("Emulation.setDeviceMetricsOverride",
                  width=1280, height=1600, deviceScaleFactor=3, mobile=False)
-    browser.call("Page.navigate", url=os.environ["URL"])
+    browser.call("Page.navigate", url=address)
     browser.wait_for(".classes button")
     browser.run(HELPERS)
 
@@ -163,14 +163,14 @@ def main():
     signal.signal(signal.SIGALRM, lambda *_: sys.exit("the page took too long"))
     signal.alarm(300)
     handler = functools.partial(QuietHandler, directory=os.environ["SITE"])
-    server = http.server.ThreadingHTTPServer(("127.0.0.1", int(os.environ["PORT"])), handler)
+    server = http.server.ThreadingHTTPServer(("127.0.0.1", 0), handler)
     threading.Thread(target=server.serve_forever, daemon=True).start()
     faults = []
     for scheme in ["dark", "light"]:
         profile = tempfile.mkdtemp()
         browser = Browser(program, profile)
         try:
-            open_page(browser, scheme)
+            open_page(browser, f"http://127.0.0.1:{server.server_port}", scheme)
             faults += [f"{scheme}: {fault}" for fault in class_faults(browser)]
             faults += [f"{scheme}: {fault}" for fault in button_faults(browser)]
         finally:
