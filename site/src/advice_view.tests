@@ -1,6 +1,6 @@
 import test_tabs { BrowserTab, css, open_tab }
 import ./helpers { dig, grout, left_in_the_fault, toward_the_wet_fault }
-import ./page_helpers { open_drive, time_used }
+import ./page_helpers { open_drive, progress, time_used }
 
 with test_tabs
 
@@ -14,7 +14,7 @@ test "following the advice does what it says" {
   expect headline(tab) == ["Clear to advance", "Advance 4 m with class II"]
   expect tab.texts(css(".advice .hours")) == ["8 h"]
   tab.click("Follow the advice")
-  expect tab.texts(css("header .figures dd"))[..3] == ["4 of 120 m", "Day 1, 19:00", "13 h"]
+  expect progress(tab) == ["4 of 120 m", "Day 1, 19:00", "13 h"]
 }
 
 test "the squeezing schist holds the face, and then gets a heavier class" {

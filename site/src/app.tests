@@ -1,6 +1,6 @@
 import test_tabs { BrowserTab, css, open_tab }
 import ./helpers { dig }
-import ./page_helpers { open_drive }
+import ./page_helpers { open_drive, progress, time_used }
 
 with test_tabs
 
@@ -10,7 +10,7 @@ test "each key gives its order, but not while the guide is open" {
   tab.press("a")
   tab.click("Back to the face")
   for key in ["r", "p", "a", "r", "f"] { tab.press(key) }
-  expect tab.texts(css("header .figures dd"))[..3] == ["8 of 120 m", "Day 2, 05:00", "23 h"]
+  expect progress(tab) == ["8 of 120 m", "Day 2, 05:00", "23 h"]
 }
 
 test "the field guide gives the treatments' numbers and keys" {
@@ -43,7 +43,7 @@ test "a key gets past neither a hold nor the end of the drive" {
   tab.click("New drive")
   tab.click("stop and see the true rock")
   for key in ["r", "p", "a", "f"] { tab.press(key) }
-  expect tab.texts(css("header .figures dd"))[2] == "40 h"
+  expect time_used(tab) == "40 h"
 }
 
 test "the page fits a phone and a tablet" {

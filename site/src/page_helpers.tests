@@ -12,4 +12,11 @@ pub fn open_drive(orders: [Order], mountain: MountainNumber = 1) -> BrowserTab {
   tab
 }
 
-pub fn time_used(tab: BrowserTab) -> Text { tab.texts(css("header .figures dd"))[2] }
+fn masthead_figures(tab: BrowserTab) -> List<Text> { tab.texts(css("header .figures dd")) }
+
+// How far the face has got, the site's clock and the time used.
+pub fn progress(tab: BrowserTab) -> List<Text> { masthead_figures(tab)[..3] }
+
+pub fn time_used(tab: BrowserTab) -> Text { masthead_figures(tab)[2] }
+
+pub fn par_time(tab: BrowserTab) -> Text { masthead_figures(tab)[3] }

@@ -5,7 +5,7 @@ import ./helpers {
   up_to_the_schist, up_to_the_wet_gneiss,
 }
 import ./mountain { MountainNumber }
-import ./page_helpers { open_drive, time_used }
+import ./page_helpers { open_drive, progress, time_used }
 
 with test_tabs
 
@@ -16,7 +16,7 @@ test "a round is dug as it was chosen, in the time that its button gave" {
   tab.click("Class IV, Steel arches")
   expect tab.texts(css(".advance .hours")) == ["13 h"]
   tab.click("Advance 3 m with class IV")
-  expect tab.texts(css("header .figures dd"))[..3] == ["7 of 120 m", "Day 2, 03:00", "21 h"]
+  expect progress(tab) == ["7 of 120 m", "Day 2, 03:00", "21 h"]
   expect tab.texts(css(".support-class")) == ["II", "IV"]
   expect tab.attribute(css(".dug[data-support=arches] .bore"), "x") == "136"
   expect tab.attribute(css(".dug[data-support=arches] .bore"), "width") == "27"

@@ -1,6 +1,6 @@
 import test_tabs { css, wait }
 import ./helpers { dig }
-import ./page_helpers { open_drive }
+import ./page_helpers { open_drive, par_time, progress }
 
 with test_tabs
 
@@ -10,7 +10,7 @@ test "a new mountain starts afresh, whichever section was chosen" {
   tab.click("New drive")
   tab.type("Mountain number", "2")
   tab.click("Start")
-  expect tab.texts(css("header .figures dd")) == ["0 of 120 m", "Day 1, 06:00", "0 h", "425 h"]
+  expect progress(tab) == ["0 of 120 m", "Day 1, 06:00", "0 h"] and par_time(tab) == "425 h"
   expect tab.texts(css(".band-label"))[0] == "Granite?"
   tab.click("Advance 4 m with class II")
   expect tab.texts(css(".flag")) == ["S1"]

@@ -1,7 +1,7 @@
 import json
 import test_tabs { BrowserTab, css, open_tab, wait }
 import ./helpers { untreated_orders, dig }
-import ./page_helpers { open_drive }
+import ./page_helpers { open_drive, progress }
 
 with test_tabs
 
@@ -9,7 +9,7 @@ test "a drive outlasts a reload" {
   tab = open_tab("/")
   for _ in 0..3 { tab.click("Follow the advice") }
   tab.reload()
-  expect tab.texts(css("header .figures dd"))[..3] == ["8 of 120 m", "Day 2, 03:00", "21 h"]
+  expect progress(tab) == ["8 of 120 m", "Day 2, 03:00", "21 h"]
   expect tab.texts(css(".news li")) == [
     "Dug S2 with class II: gneiss at 4–8 m.",
     "Dug S1 with class II: gneiss at 0–4 m.",
