@@ -1,5 +1,8 @@
 import test_tabs { BrowserTab, css, open_tab }
-import ./helpers { dig, grout, left_in_the_fault, toward_the_wet_fault }
+import ./drive { Order }
+import ./helpers {
+  advised_on, dig, first_advised_orders, grout, left_in_the_fault, toward_the_wet_fault,
+}
 import ./page_helpers { open_drive, progress, time_used }
 
 with test_tabs
@@ -32,6 +35,23 @@ test "the squeezing schist holds the face, and then gets a heavier class" {
   expect tab.count(css(".alarm")) == 0
 }
 
+test "the advice waits for a reading to show that a reinforced section is slowing" {
+  set_time_limit(120s)
+  tab = open_drive(first_advised_orders(17))
+  expect time_used(tab) == "89 h" and headline(tab) == ["Hold the face", "Read the markers"]
+  expect tab.texts(css(".why"))
+    == ["S6 has been reinforced, but no reading has shown it slowing yet."]
+}
+
+test "while a new section is watched, the chart stays on the newest one that has a fit" {
+  set_time_limit(120s)
+  tab = open_drive(first_advised_orders(24))
+  expect time_used(tab) == "127 h"
+  expect tab.texts(css(".why"))
+    == ["S8 is new, and in weak rock. It takes three readings to show a trend."]
+  expect tab.texts(css(".flag")) == ["S7"] and tab.has_text(css(".creep h3"), "S7 ")
+}
+
 test "a wall that can't wait for a reading is charted, with its lining advised and no round" {
   tab = open_drive(left_in_the_fault(), mountain: 5)
   expect time_used(tab) == "70 h" and headline(tab) == ["Look first", "New lining for S4"]
@@ -39,6 +59,32 @@ test "a wall that can't wait for a reading is charted, with its lining advised a
   expect tab.texts(css(".flag")) == ["S4"] and tab.count(css(".alarm, .star")) == 0
   expect tab.texts(css(".recommendation p"))
     == ["No round is recommended while S4 needs reinforcing."]
+}
+
+test "a wall that can't wait is relined during another's hold, and the line is about the hold" {
+  set_time_limit(120s)
+  orders = [
+    dig(6, :girders), dig(4, :spot_bolts), dig(6, :girders), :read_markers, :read_markers,
+    dig(6, :spot_bolts), dig(6, :spot_bolts), :reinforce(1, :long_bolts), dig(3, :spot_bolts),
+    :read_markers, dig(4, :arches),
+  ]
+  tab = open_drive(orders, mountain: 1229)
+  expect time_used(tab) == "84 h" and headline(tab) == ["Hold the face", "New lining for S4"]
+  expect tab.texts(css(".alarm")) == ["Accelerating: S2."]
+  expect tab.has_text(css(".why"), "S4 is closing too fast to wait for another reading.")
+  expect tab.has_text(css(".creep h3"), "S4 ")
+  expect tab.texts(css(".recommendation p"))
+    == ["No round is recommended until the hold ends and you probe ahead."]
+}
+
+test "an accelerating section comes before overdue readings, in the alarms and in the advice" {
+  to_the_light_one = List.filled(3, dig(4, :shotcrete)) + [dig(4, :spot_bolts)]
+  tab = open_drive(
+    to_the_light_one + List.filled(2, Order.read_markers) + List.filled(2, dig(3, :arches))
+  )
+  expect time_used(tab) == "60 h" and headline(tab) == ["Hold the face", "Long bolts for S4"]
+  expect tab.texts(css(".alarm"))
+    == ["Accelerating: S4.", "Reading overdue: S1, S2, S3 and 1 more."]
 }
 
 test "an advance against a hold has to be confirmed" {
@@ -86,6 +132,15 @@ test "wet gneiss is drained first, for the hours that the advice gives, and then
   tab.click("Follow the advice")
   expect time_used(tab) == "39 h" and tab.texts(css(".news li"))[0] == "Drained 20–32 m."
   expect headline(tab) == ["Clear to advance", "Advance 4 m with class II"]
+}
+
+test "a drain that only pays with the grout that it allows is advised for the two together" {
+  tab = open_drive(advised_on(5, 7), mountain: 5)
+  expect time_used(tab) == "43 h" and headline(tab) == ["Treat first", "Drain the ground ahead"]
+  expect tab.texts(css(".why")) == [
+    "Draining 19–24 m lets grout hold. The two take 12 h, and save 13 h of digging in the ground that's been probed.",
+  ]
+  expect tab.texts(css(".recommendation p")) == ["Recommended round: 2 m with class IV, 10 h"]
 }
 
 test "on a laptop, the advice's button is on the first screen, and stays put as the planner grows" {

@@ -1,9 +1,10 @@
 import test_tabs { css, open_tab, wait }
 import ./drive { Order }
 import ./helpers {
-  untreated_orders, dig, drain, grout, toward_the_wet_fault, untreated_save, up_to_the_schist,
+  untreated_orders, dig, drain, first_advised_orders, grout, toward_the_wet_fault, untreated_save,
+  up_to_the_schist,
 }
-import ./page_helpers { open_drive }
+import ./page_helpers { open_drive, time_used }
 
 with test_tabs
 
@@ -27,6 +28,18 @@ test "the last round is cut short, and the truth waits until it's seen to settle
   corners = tab.attribute(css(".true-band:nth-child(7) .color"), "points") else ""
   expect corners.contains("1000.0,224") and corners.contains("1045.0,224")
   expect tab.is_disabled("Read the markers") and not tab.is_visible("Follow the advice")
+}
+
+test "the advice reads the last section until it settles, and following all of it is exactly par" {
+  set_time_limit(120s)
+  tab = open_drive(first_advised_orders(76))
+  expect time_used(tab) == "419 h"
+  expect tab.texts(css(".why")) == [
+    "The tunnel can't be handed over until S30 is seen to settle. It takes three readings to show a trend.",
+  ]
+  for _ in 0..2 { tab.click("Follow the advice") }
+  expect tab.texts(css(".verdict p")) == ["It took 423 h, which is exactly par."]
+  expect tab.texts(css(".debrief dd")) == ["32", "7", "2", "7", "0"]
 }
 
 test "a drive that was saved before there were treatments opens as it ended" {

@@ -100,6 +100,14 @@ test "only probed ground can be grouted, once, and it lightens the rounds that s
   expect time_used(tab) == "28 h" and tab.texts(css(".news li"))[0] == "Grouted 8–14 m."
 }
 
+test "where the probe ends short of a treatment's reach, its offer speaks only of what's probed" {
+  rounds = List.filled(3, dig(4, :shotcrete)) + [:read_markers, dig(4, :shotcrete)]
+  tab = open_drive([Order.probe] + rounds + [grout])
+  expect time_used(tab) == "47 h"
+  expect offers(tab)
+    == ["Nothing is wet in the 4 m probed.", "All of the 4 m probed is already grouted."]
+}
+
 test "a wet fault is drained and then grouted, as far as the probe went" {
   set_time_limit(120s)
   tab = open_drive(toward_the_wet_fault() + [:read_markers], mountain: 3)

@@ -1,6 +1,6 @@
 import test_tabs { css, wait }
 import ./helpers { dig }
-import ./page_helpers { open_drive, par_time, progress }
+import ./page_helpers { open_drive, par_time, progress, time_used }
 
 with test_tabs
 
@@ -39,4 +39,16 @@ test "giving up shows the truth, and a second try hides it again" {
   tab.click(button)
   expect tab.count(css(".truth")) == 0 and tab.count(css(".dug")) == 0
   expect tab.has_text(css("hgroup"), title)
+}
+
+test "she can stop before digging anything, and after the last mountain comes the first" {
+  set_time_limit(120s)
+  tab = open_drive([:probe], mountain: 9999)
+  tab.click("New drive")
+  tab.click("stop and see the true rock")
+  expect tab.texts(css(".verdict h3")) == ["You stopped at 0 m"]
+  wait(2s)
+  tab.click("On to mountain 1")
+  expect tab.has_text(css("hgroup"), "Mountain 1.")
+  expect time_used(tab) == "0 h" and par_time(tab) == "423 h"
 }
