@@ -1,7 +1,7 @@
-import ./detours { Detour, advise_up_to }
+import ./detours { Detour }
 import ./drive { Drive, is_doomed, probe_length }
 import ./helpers {
-  advised_after, bolted_in_time, bolted_too_late, dig, drive_after, drive_on, drive_then, grout,
+  after_advice, bolted_in_time, bolted_too_late, dig, drive_after, drive_on, drive_then, grout,
   left_in_the_fault, meters_of, ringed_in_time, up_to_the_schist,
 }
 import ./mountain { Mountain, MountainNumber }
@@ -151,12 +151,7 @@ test "any one section that isn't seen to be settling keeps the tunnel from being
 }
 
 // Whether the tunnel still stands after the next twenty pieces of advice.
-fn survives_advice(take played: Drive) -> Bool {
-  for _ in 0..20 { played.carry_out(advise(played.book)?.order else break) }
-  played.caved_in is none
-}
-
-fn after_advice(played: Drive) -> Drive { drive_then(played, advised_after(played, 1000)) }
+fn survives_advice(played: Drive) -> Bool { after_advice(played, :times(20)).caved_in is none }
 
 fn is_handed_over(played: Drive) -> Bool { played.caved_in is none and advise(played.book) is none }
 
@@ -178,7 +173,7 @@ test "a wall that was bolted too late gets a new lining, which one more reading 
   played = drive_after(bolted_too_late())
   lining = Order.reinforce(0, :new_lining)
   expect played.book.hour == 85 and advise(played.book)?.order == lining
-  expect is_handed_over(after_advice(played))
+  expect is_handed_over(after_advice(played, :to_the_end))
   expect drive_then(played, [:read_markers, lining] + List.filled(30, Order.read_markers)).caved_in
     == 0
 }
@@ -188,7 +183,7 @@ test "a wall that can't wait for its third reading gets a new lining at once" {
   expect played.book.hour == 70 and not is_on_hold(played.book)
   expect advise(played.book)?.order == :reinforce(3, :new_lining)
   expect recommend_round(played.book) is none
-  ended = after_advice(played)
+  ended = after_advice(played, :to_the_end)
   expect is_handed_over(ended)
   expect ended.book.markers[3].latest().millimeters().to_fixed(1) == "137.8"
 }
@@ -207,7 +202,7 @@ test "a wall that's safely reinforced gets no other remedy" {
     (drive_on(8, bolted_in_time()), 2, 46, "37.5"),
     (drive_on(5, ringed_in_time()), 3, 79, "121.1"),
   )
-  ended = after_advice(played)
+  ended = after_advice(played, :to_the_end)
   expect played.book.hour == hour and is_handed_over(ended)
   expect ended.book.reinforcements_of(section) == played.book.reinforcements_of(section)
   expect ended.book.markers[section].latest().millimeters().to_fixed(1) == final
@@ -220,8 +215,7 @@ test "however long one section is left, the advice saves it if a new lining woul
   her_remedy: Remedy?,
 ) {
   set_time_limit(120s)
-  var played = Drive(Mountain(number))
-  advise_up_to(edit played, meter % 60)
+  var played = after_advice(Drive(Mountain(number)), :to_meter(meter % 60))
   section = played.book.sections.size
   twice = List.filled(2, Order.read_markers)
   rescue = [Order.reinforce(section, :new_lining)] + List.filled(30, Order.read_markers)
@@ -237,13 +231,8 @@ test "however long one section is left, the advice saves it if a new lining woul
   }
 }
 
-fn advice_saves(take played: Drive, section: Size) -> Bool {
-  for _ in 0..20 {
-    if played.caved_in is not none or not is_doomed(played, section) { break }
-    played.carry_out(advise(played.book)?.order else break)
-  }
-
-  not is_doomed(played, section)
+fn advice_saves(played: Drive, section: Size) -> Bool {
+  not is_doomed(played, section) or not is_doomed(after_advice(played, :times(20)), section)
 }
 
 test "however seldom a lone section was read, the advice saves it at any hour that a remedy would" (

@@ -1,8 +1,6 @@
 import test_tabs { BrowserTab, css, open_tab }
 import ./drive { Order }
-import ./helpers {
-  advised_on, dig, first_advised_orders, grout, left_in_the_fault, toward_the_wet_fault,
-}
+import ./helpers { advised_orders, dig, grout, left_in_the_fault, toward_the_wet_fault }
 import ./page_helpers { open_drive, progress, time_used }
 
 with test_tabs
@@ -37,7 +35,7 @@ test "the squeezing schist holds the face, and then gets a heavier class" {
 
 test "the advice waits for a reading to show that a reinforced section is slowing" {
   set_time_limit(120s)
-  tab = open_drive(first_advised_orders(17))
+  tab = open_drive(advised_orders(:times(17)))
   expect time_used(tab) == "89 h" and headline(tab) == ["Hold the face", "Read the markers"]
   expect tab.texts(css(".why"))
     == ["S6 has been reinforced, but no reading has shown it slowing yet."]
@@ -45,7 +43,7 @@ test "the advice waits for a reading to show that a reinforced section is slowin
 
 test "while a new section is watched, the chart stays on the newest one that has a fit" {
   set_time_limit(120s)
-  tab = open_drive(first_advised_orders(24))
+  tab = open_drive(advised_orders(:times(24)))
   expect time_used(tab) == "127 h"
   expect tab.texts(css(".why"))
     == ["S8 is new, and in weak rock. It takes three readings to show a trend."]
@@ -135,7 +133,7 @@ test "wet gneiss is drained first, for the hours that the advice gives, and then
 }
 
 test "a drain that only pays with the grout that it allows is advised for the two together" {
-  tab = open_drive(advised_on(5, 7), mountain: 5)
+  tab = open_drive(advised_orders(:times(7), mountain: 5), mountain: 5)
   expect time_used(tab) == "43 h" and headline(tab) == ["Treat first", "Drain the ground ahead"]
   expect tab.texts(css(".why")) == [
     "Draining 19–24 m lets grout hold. The two take 12 h, and save 13 h of digging in the ground that's been probed.",

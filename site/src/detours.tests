@@ -1,6 +1,6 @@
 // Generated drives that leave the advice for a while, in or near the squeezing schist.
-import ./advice { advise }
 import ./drive { Drive, Order }
+import ./helpers { advised_stages, after_advice }
 import ./mountain { Mountain, MountainNumber }
 import ./support { Plan, Remedy }
 import ./treatment { Treatment }
@@ -33,8 +33,9 @@ const advised_afterward = 20
 
 // The drive after each order of the detour, and after each piece of the advice that follows it.
 pub fn Detour.stages(self) -> List<Drive> {
-  var played = Drive(Mountain(@mountain)), stages = List<Drive>()
-  advise_up_to(edit played, played.mountain.squeezing.to - @lead)
+  start = Drive(Mountain(@mountain))
+  var played = after_advice(start, :to_meter(start.mountain.squeezing.to - @lead))
+  var stages = List<Drive>()
   first: List<Move> = if @is_grouted { [:probe, :treat(:grout)] } else { [] }
   for move in first + [Move.dig(@round)] + @moves {
     for order in move.orders(played.book.sections.size) {
@@ -43,11 +44,7 @@ pub fn Detour.stages(self) -> List<Drive> {
     }
   }
 
-  for _ in 0..advised_afterward {
-    played.carry_out(advise(played.book)?.order else break)
-    stages.push(played)
-  }
-
+  stages.append(advised_stages(played, :times(advised_afterward)))
   stages.filter(stage => stage.caved_in is none)
 }
 
@@ -58,15 +55,5 @@ fn Move.orders(self, sections: Size) -> List<Order> {
     :treat(kind) => [:treat(kind)]
     :read_markers(times) => List.filled(times, Order.read_markers)
     :reinforce(behind, remedy) => [:reinforce(max(sections - 1 - behind, 0), remedy)]
-  }
-}
-
-// Follows the advice, but cuts the last round short so that the face stops at this meter.
-pub fn advise_up_to(edit played: Drive, meter: Int) {
-  while played.book.face < meter {
-    var order = advise(played.book)?.order else panic("the advice stopped early")
-    if edit order is :advance(plan) { plan.length = min(plan.length, meter - played.book.face) }
-    played.carry_out(order)
-    if played.caved_in is not none { panic("the advice led to a cave-in") }
   }
 }

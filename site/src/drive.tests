@@ -1,9 +1,10 @@
 import ./advice { advise, recommend_round }
 import ./condition { Condition, find_worst }
-import ./detours { Detour, advise_up_to }
+import ./detours { Detour }
 import ./ground { Ground, Rock }
 import ./helpers {
-  advised_orders, dig, drain, grout, drive_after, drive_then, meters, meters_of, up_to_the_schist,
+  advised_orders, after_advice, dig, drain, grout, drive_after, drive_then, meters, meters_of,
+  up_to_the_schist,
 }
 import ./marker { Reading }
 import ./mountain { MountainNumber }
@@ -116,7 +117,7 @@ fn speeding_up(played: Drive) -> List<Size> {
 
 test "no wall is speeding up when the advice advances through the squeezing schist" {
   var played = drive_after([])
-  for order in advised_orders(40) {
+  for order in advised_orders(:to_meter(40)) {
     if order is :advance(_) { expect speeding_up(played) == [] }
     played.carry_out(order)
   }
@@ -143,8 +144,7 @@ test "whatever she has done, no wall is speeding up when the planner recommends 
 // On these mountains the squeezing schist ends at 107 m, and on none does it end any later.
 test "a dash for the portal can't get a squeezing wall handed over before it shows" {
   set_time_limit(120s)
-  var start = Drive(Mountain(each(2450, 2685, 3084)))
-  advise_up_to(edit start, 106)
+  start = after_advice(Drive(Mountain(each(2450, 2685, 3084))), :to_meter(106))
   quickest = support.lightest_for(Condition { ground: start.mountain.truth[119] }.load(6))
   remedies =
     Remedy.all.map(remedy => List.filled(1, Order.reinforce(start.book.sections.size, remedy)))
@@ -152,11 +152,7 @@ test "a dash for the portal can't get a squeezing wall handed over before it sho
     for class in Support.all {
       for remedy in remedies + [List<Order>()] {
         dash = [dig(6, quickest), dig(8 - length, quickest)]
-        var played = drive_then(start, [dig(length, class)] + remedy + dash)
-        while played.caved_in is none and advise(played.book) is some(next) {
-          played.carry_out(next.order)
-        }
-
+        played = after_advice(drive_then(start, [dig(length, class)] + remedy + dash), :to_the_end)
         if played.caved_in is none { expect played.book.face == 120 and speeding_up(played) == [] }
       }
     }
@@ -256,19 +252,14 @@ fn dash_and_hand_over(take played: Drive) -> Drive {
     played.carry_out(dig(length, support.lightest_for(load)))
   }
 
-  while played.caved_in is none and advise(played.book) is some(next) {
-    played.carry_out(next.order)
-  }
-
-  played
+  after_advice(played, :to_the_end)
 }
 
 // Grout lets a lighter class into the last of the schist, and shortens the dash that follows.
 test "nor can a dash through treated ground get a squeezing wall handed over" {
   set_time_limit(120s)
-  var start = Drive(Mountain(each(2450, 2685, 3084)))
-  advise_up_to(edit start, 106)
-  start = drive_then(start, [:probe, drain, grout])
+  untreated = after_advice(Drive(Mountain(each(2450, 2685, 3084))), :to_meter(106))
+  start = drive_then(untreated, [:probe, drain, grout])
   bolts = Order.reinforce(start.book.sections.size, :long_bolts)
   for length in 1..=6 {
     for class in Support.all {

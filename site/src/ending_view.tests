@@ -1,7 +1,7 @@
 import test_tabs { css, open_tab, wait }
 import ./drive { Order }
 import ./helpers {
-  untreated_orders, dig, drain, first_advised_orders, grout, toward_the_wet_fault, untreated_save,
+  advised_orders, untreated_to_meter, dig, drain, grout, toward_the_wet_fault, untreated_save,
   up_to_the_schist,
 }
 import ./page_helpers { open_drive, time_used }
@@ -10,7 +10,7 @@ with test_tabs
 
 test "the last round is cut short, and the truth waits until it's seen to settle" {
   set_time_limit(120s)
-  tab = open_drive(untreated_orders(118))
+  tab = open_drive(untreated_to_meter(118))
   expect tab.is_disabled("3 m") and tab.is_disabled("Drill a probe")
   tab.click("Advance 2 m with class II")
   tab.click("Read the markers")
@@ -32,7 +32,7 @@ test "the last round is cut short, and the truth waits until it's seen to settle
 
 test "the advice reads the last section until it settles, and following all of it is exactly par" {
   set_time_limit(120s)
-  tab = open_drive(first_advised_orders(76))
+  tab = open_drive(advised_orders(:times(76)))
   expect time_used(tab) == "419 h"
   expect tab.texts(css(".why")) == [
     "The tunnel can't be handed over until S30 is seen to settle. It takes three readings to show a trend.",
@@ -94,13 +94,13 @@ test "the truth is labeled, and comes just as the last button that gives an orde
 test "a time that was gained by ignoring a hold doesn't count" {
   set_time_limit(120s)
   hurried = [dig(4, :arches), dig(4, :arches), dig(2, :shotcrete), :read_markers, :read_markers]
-  tab = open_drive(untreated_orders(110) + hurried)
+  tab = open_drive(untreated_to_meter(110) + hurried)
   expect tab.has_text(css(".verdict"), "The time doesn't count")
 }
 
 test "on a tablet, one click too many on the advice doesn't throw the ending away" {
   set_time_limit(120s)
-  tab = open_drive(untreated_orders(120) + [:read_markers])
+  tab = open_drive(untreated_to_meter(120) + [:read_markers])
   tab.resize(720, 1200)
   tab.point_at("Follow the advice", 100.0, 16.0)
   for _ in 0..2 {
@@ -114,7 +114,7 @@ test "on a tablet, one click too many on the advice doesn't throw the ending awa
 test "however a drive ends, no button can replace it until she has had a second to notice" {
   set_time_limit(120s)
   (orders, clicks): (List<Order>, List<Text>) = each(
-    (untreated_orders(120) + [:read_markers], ["Read the markers"]),
+    (untreated_to_meter(120) + [:read_markers], ["Read the markers"]),
     ([dig(4, :spot_bolts)] + List.filled(36, Order.read_markers), ["Drill a probe"]),
     ([dig(4, :shotcrete)], ["New drive", "stop and see the true rock"]),
   )

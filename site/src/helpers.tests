@@ -39,32 +39,74 @@ pub fn drive_then(take played: Drive, orders: [Order]) -> Drive {
   played
 }
 
-// Five sound rounds through the first gneiss, which take 39 hours.
-pub fn up_to_the_schist() -> List<Order> {
-  List.filled(4, dig(4, :shotcrete)) + [dig(3, :shotcrete)]
+// The drive after each of these orders.
+pub fn stages_through(take played: Drive, orders: [Order]) -> List<Drive> {
+  var stages = List<Drive>()
+  for order in orders {
+    played.carry_out(order)
+    stages.push(played)
+  }
+
+  stages
 }
 
-// What the advice orders on mountain 1, until the face has got this far.
-pub fn advised_orders(until_face: Int) -> List<Order> {
-  var played = drive_after([]), orders = List<Order>()
-  while played.book.face < until_face {
-    order = advise(played.book)?.order else panic("the advice stopped early")
+// How far to follow the advice. `times` counts orders, and stops sooner if the drive ends.
+// `to_meter` cuts the last round short, so that the face stops at just that meter.
+pub type HowFar = times(Size) | to_meter(Int) | to_the_end
+
+// Follows the advice, and returns the orders that it gave.
+fn follow_advice(edit played: Drive, how_far: HowFar) -> List<Order> {
+  var orders = List<Order>()
+  while played.caved_in is none {
+    if how_far is :times(count) and orders.size == count { break }
+    if how_far is :to_meter(meter) and played.book.face >= meter { break }
+    var order = advise(played.book)?.order else break
+    if how_far is :to_meter(meter) and edit order is :advance(plan) {
+      plan.length = min(plan.length, meter - played.book.face)
+    }
+
     played.carry_out(order)
     orders.push(order)
+  }
+
+  if how_far is :to_meter(meter) and played.book.face < meter {
+    panic("the drive ended short of {meter} m")
   }
 
   orders
 }
 
+pub fn after_advice(take played: Drive, how_far: HowFar) -> Drive {
+  _ = follow_advice(edit played, how_far)
+  played
+}
+
+// The drive after each piece of advice.
+pub fn advised_stages(played: Drive, how_far: HowFar) -> List<Drive> {
+  var ahead = copy played
+  stages_through(played, follow_advice(edit ahead, how_far))
+}
+
+// The orders that the advice gives, from the start of a drive.
+pub fn advised_orders(how_far: HowFar, mountain: MountainNumber = 1) -> List<Order> {
+  var played = drive_on(mountain, [])
+  follow_advice(edit played, how_far)
+}
+
+// Five sound rounds through the first gneiss, which take 39 hours.
+pub fn up_to_the_schist() -> List<Order> {
+  List.filled(4, dig(4, :shotcrete)) + [dig(3, :shotcrete)]
+}
+
 // What the page saved for following all the advice on mountain 1, before there were treatments.
 pub const untreated_save: Str = embed "../test-support/untreated_drive.json"
 
-// That drive's orders, until the face has got this far.
-pub fn untreated_orders(until_face: Int) -> List<Order> {
+// That drive's orders, until the face has reached this meter.
+pub fn untreated_to_meter(meter: Int) -> List<Order> {
   saved = json.try_decode<Saved>(untreated_save) else panic("an old save can't be read")
   var played = drive_after([]), orders = List<Order>()
   for order in saved.orders {
-    if played.book.face >= until_face { break }
+    if played.book.face >= meter { break }
     played.carry_out(order)
     orders.push(order)
   }
@@ -81,42 +123,23 @@ pub fn up_to_the_wet_gneiss() -> List<Order> {
   List.filled(3, dig(6, :spot_bolts)) + [:read_markers, dig(2, :spot_bolts), :probe, :read_markers]
 }
 
-// What she orders on mountain 1 by following the advice this many times.
-pub fn first_advised_orders(count: Size) -> List<Order> { advised_on(1, count) }
-
-// What she orders on a mountain by following the advice this many times, or to the end.
-pub fn advised_on(mountain: MountainNumber, times: Size) -> List<Order> {
-  advised_after(drive_on(mountain, []), times)
-}
-
-// The orders that the advice gives from here, if she follows it this many times, or to the end.
-pub fn advised_after(take played: Drive, times: Size) -> List<Order> {
-  var orders = List<Order>()
-  while orders.size < times and played.caved_in is none {
-    order = advise(played.book)?.order else break
-    played.carry_out(order)
-    orders.push(order)
-  }
-
-  orders
-}
-
 // On mountain 5, these leave S4 running away in a wet fault at hour 70, read once and never late.
 pub fn left_in_the_fault() -> List<Order> {
   arches = dig(2, :arches)
-  advised_on(5, 5) + [dig(2, :spot_bolts), :probe, arches, :read_markers, arches, arches]
+  advised_orders(:times(5), mountain: 5)
+    + [dig(2, :spot_bolts), :probe, arches, :read_markers, arches, arches]
 }
 
 // On mountain 8, these leave S3 safely bolted at hour 46.
 pub fn bolted_in_time() -> List<Order> {
-  advised_on(8, 4)
+  advised_orders(:times(4), mountain: 8)
     + [dig(1, :girders), :read_markers, :probe, :read_markers]
     + [:reinforce(2, :long_bolts), :read_markers, :read_markers]
 }
 
 // On mountain 5, these leave S4 safe behind a closed ring at hour 79.
 pub fn ringed_in_time() -> List<Order> {
-  advised_on(5, 5)
+  advised_orders(:times(5), mountain: 5)
     + [dig(1, :girders), :probe, grout, :read_markers, drain, dig(2, :arches), :read_markers]
     + [:reinforce(3, :closed_ring), :read_markers, :read_markers]
 }

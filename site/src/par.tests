@@ -1,7 +1,7 @@
 import codec
 import json
 import sha256
-import ./helpers { advised_on }
+import ./helpers { advised_orders, after_advice }
 import ./support { Plan }
 
 test "the advice gets through any mountain without a cave-in or a late reading" (
@@ -24,8 +24,7 @@ test "the advice recovers from any one round, however rash" (
   after: u8,
 ) {
   set_time_limit(120s)
-  var played = Drive(Mountain(number))
-  for _ in 0..after % 80 { played.carry_out((advise(played.book) else break).order) }
+  var played = after_advice(Drive(Mountain(number)), :times(after % 80))
   played.carry_out(:advance(mistake))
   follow_advice(edit played)
   expect played.caved_in is none and played.book.face == 120
@@ -47,7 +46,7 @@ test "treatments bring par down, over the first 300 mountains" {
 // Par alone would miss two orders that changed places.
 test "the advice gives the orders that it always has, on the first 300 mountains" {
   set_time_limit(300s)
-  orders = List.filled_by(300, index => advised_on(index + 1, most_orders))
+  orders = List.filled_by(300, index => advised_orders(:to_the_end, mountain: index + 1))
   expect codec.hex(sha256.sha256(json.encode(orders)))
     == "8f1f6e26d10fda8ca67bd4cfbc202a62608accf946855c72024d8d19d481ac03"
 }

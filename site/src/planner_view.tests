@@ -1,7 +1,7 @@
 import test_tabs { BrowserTab, css, open_tab }
 import ./drive { Order }
 import ./helpers {
-  bolted_too_late, dig, drain, first_advised_orders, grout, toward_the_wet_fault, untreated_orders,
+  advised_orders, bolted_too_late, dig, drain, grout, toward_the_wet_fault, untreated_to_meter,
   up_to_the_schist, up_to_the_wet_gneiss,
 }
 import ./mountain { MountainNumber }
@@ -169,7 +169,7 @@ test "a known squeeze counts as far as its band is drawn, probed or not, and no 
   shown = [dig(3, :girders)] + List.filled(6, Order.read_markers) + [:reinforce(5, :long_bolts)]
   unprobed = open_drive(up_to_the_schist() + shown)
   expect load_for(unprobed, 3) == "38" and unprobed.count(css(".face .hatching")) == 1
-  in_granite = open_drive(untreated_orders(40))
+  in_granite = open_drive(untreated_to_meter(40))
   expect load_for(in_granite, 3) == "16" and in_granite.count(css(".squeeze")) == 0
 }
 
@@ -312,11 +312,11 @@ test "during a hold, the line also says to probe if the probe falls short" {
 test "no round is recommended while a wall is in doubt, though she may advance without confirming" {
   set_time_limit(120s)
   (orders, hours, doubt) = each(
-    (first_advised_orders(13), "79 h", "S6 may be squeezing"),
-    (first_advised_orders(14), "81 h", "S6 may be squeezing"),
-    (first_advised_orders(15), "83 h", "S6 may be squeezing"),
-    (first_advised_orders(18), "91 h", "S7 may be squeezing"),
-    (first_advised_orders(24), "127 h", "S8 is being watched for a trend"),
+    (advised_orders(:times(13)), "79 h", "S6 may be squeezing"),
+    (advised_orders(:times(14)), "81 h", "S6 may be squeezing"),
+    (advised_orders(:times(15)), "83 h", "S6 may be squeezing"),
+    (advised_orders(:times(18)), "91 h", "S7 may be squeezing"),
+    (advised_orders(:times(24)), "127 h", "S8 is being watched for a trend"),
     (bolted_too_late(), "85 h", "S1 needs reinforcing"),
   )
   tab = open_drive(orders)
@@ -340,14 +340,14 @@ test "the round stays when the advice is to grout, or a reading that's only comi
     (9, "53 h", grout_button, "3 m with class III, 10 h"),
     (11, "70 h", "Read the markers", "3 m with class II, 7 h"),
   )
-  tab = open_drive(first_advised_orders(times))
+  tab = open_drive(advised_orders(:times(times)))
   expect time_used(tab) == hours and tab.texts(css(".advice h3")) == [job]
   expect line(tab) == "Recommended round: {round}"
 }
 
 test "the recommended round carries a known squeeze" {
   set_time_limit(120s)
-  tab = open_drive(first_advised_orders(21))
+  tab = open_drive(advised_orders(:times(21)))
   expect time_used(tab) == "99 h" and planned(tab) == "Advance 3 m with class II"
   expect tab.texts(css(".caution")) == ["Too light for this load."]
   expect line(tab) == "Recommended round: 3 m with class IV, 13 h"
@@ -358,7 +358,7 @@ test "the recommended round carries a known squeeze" {
 
 test "the last round is recommended, and then there's no line" {
   set_time_limit(120s)
-  tab = open_drive(first_advised_orders(75))
+  tab = open_drive(advised_orders(:times(75)))
   expect time_used(tab) == "413 h" and line(tab) == "Recommended round: 2 m with class II, 6 h"
 
   // The last round was longer, but the planner has cut this one short at the portal.
@@ -380,11 +380,11 @@ test "on a laptop, Advance is on the first screen, and stays put whatever round 
     (1, [:probe]),
     (38, up_to_the_wet_gneiss()),
     (38, up_to_the_wet_gneiss() + [drain]),
-    (1, first_advised_orders(21)),
+    (1, advised_orders(:times(21))),
     (3, toward_the_wet_fault() + treated),
     (1, List.filled(5, dig(4, :shotcrete))),
     (1, [dig(4, :spot_bolts)]),
-    (1, first_advised_orders(24)),
+    (1, advised_orders(:times(24))),
   )
   tab = open_drive(orders, mountain: mountain)
   tab.resize(1280, 800)
@@ -404,7 +404,7 @@ test "on a phone, neither the line nor its button is cut off" {
     each(
       List<Order>(),
       [dig(4, :spot_bolts)],
-      first_advised_orders(21),
+      advised_orders(:times(21)),
       List.filled(5, dig(4, :shotcrete)),
     )
   )

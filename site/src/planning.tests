@@ -1,6 +1,6 @@
 import ./detours { Detour }
 import ./drive { Order }
-import ./helpers { untreated_orders, dig, drive_after, grout, meters_of, up_to_the_schist }
+import ./helpers { untreated_to_meter, dig, drive_after, grout, meters_of, up_to_the_schist }
 import ./marker { speeds_up }
 import ./neglect { Neglect }
 
@@ -46,7 +46,7 @@ test "grouted rock gets longer, lighter rounds, but a known squeeze still counts
 }
 
 test "a squeezed round that ends in granite doesn't raise the class for the granite" {
-  across = untreated_orders(37) + [dig(3, :girders), :probe] + List.filled(5, Order.read_markers)
+  across = untreated_to_meter(37) + [dig(3, :girders), :probe] + List.filled(5, Order.read_markers)
   book = drive_after(across + [:reinforce(11, :long_bolts)]).book
   expect book.face == 40 and book.markers[11].is_accelerating()
   expect best_plan(book) == Plan { length: 6, support: :shotcrete }

@@ -2,7 +2,7 @@
 // the order of the layers all count. These tests only run with --scripts.
 import test_tabs { BoundingBox, BrowserTab, css }
 import ./drive { Order }
-import ./helpers { dig, drain, grout, toward_the_wet_fault, untreated_orders }
+import ./helpers { dig, drain, grout, toward_the_wet_fault, untreated_to_meter }
 import ./page_helpers { open_drive }
 import ./scene { axis, x_of }
 
@@ -83,7 +83,7 @@ test "all the unprobed rock looks hatched, and the walls and the core don't" {
   is_dark = each(false, true)
 
   // This has dug to 40 m and probed to 57 m, so there's every rock ahead, and water.
-  tab = open_drive(untreated_orders(40))
+  tab = open_drive(untreated_to_meter(40))
   tab.set_dark_mode(is_dark)
   picture = Picture(tab, "section-dark-{is_dark}")
   expect picture.unhatched_meters(57, 120, on_the_axis) == []

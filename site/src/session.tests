@@ -1,6 +1,6 @@
 import json
 import test_tabs { BrowserTab, css, open_tab, wait }
-import ./helpers { untreated_orders, dig }
+import ./helpers { untreated_to_meter, dig }
 import ./page_helpers { open_drive, progress }
 
 with test_tabs
@@ -46,7 +46,7 @@ fn save_unheard(tab: BrowserTab, newer: Saved) {
 
 test "a tab that missed the end of the drive can't give an order once the truth is out" {
   set_time_limit(120s)
-  orders = untreated_orders(120) + [:read_markers]
+  orders = untreated_to_meter(120) + [:read_markers]
   ended = each(Saved { orders, has_given_up: true }, Saved { orders: orders + [:read_markers] })
   tab = open_drive(orders)
   save_unheard(tab, ended)

@@ -2,7 +2,7 @@ import ./advice { advise }
 import ./detours { Detour }
 import ./drive { Drive, Order }
 import ./ground { Ground }
-import ./helpers { drive_then, meters_of }
+import ./helpers { advised_stages, meters_of }
 import ./mountain { Mountain, MountainNumber }
 import ./support { Plan, lightest_for }
 
@@ -74,10 +74,8 @@ test "on any mountain, each advised treatment saves what it says, and more than 
   number: MountainNumber,
 ) {
   set_time_limit(120s)
-  var played = Drive(Mountain(number))
-  while advise(played.book) is some(next) {
-    expect keeps_its_word(played) and played.caved_in is none
-    played.carry_out(next.order)
+  for stage in advised_stages(Drive(Mountain(number)), :to_the_end) {
+    expect keeps_its_word(stage) and stage.caved_in is none
   }
 }
 
