@@ -2,7 +2,7 @@ import ./detours { Detour }
 import ./drive { Drive, is_doomed, probe_length }
 import ./helpers {
   after_advice, bolted_in_time, bolted_too_late, dig, drive_after, drive_on, drive_then, grout,
-  left_in_the_fault, meters_of, ringed_in_time, up_to_the_schist,
+  left_in_the_fault, meters_of, ringed_in_time, up_to_the_schist, up_to_the_wet_gneiss,
 }
 import ./mountain { Mountain, MountainNumber }
 import ./neglect { Neglect }
@@ -25,10 +25,11 @@ test "a reading comes before a round that would make it late" {
 }
 
 test "a treatment waits for a hold, and for a reading that it would make late" {
-  to_the_water = List.filled(3, dig(6, :spot_bolts)) + [:read_markers, dig(2, :spot_bolts), :probe]
-  var book = copy drive_on(38, to_the_water).book
+  orders = up_to_the_wet_gneiss()
+  var book = copy drive_on(38, orders[..orders.size - 1]).book
 
-  // The last reading ended at hour 23, and a drain and another reading take six hours.
+  // That leaves out the last reading. The one before it ended at hour 23, and a drain and another
+  // reading take six hours.
   while book.hour < 50 {
     given = advise(book) else panic("the tunnel is finished")
     match book.hour {

@@ -1,6 +1,8 @@
 import test_tabs { BrowserTab, css, open_tab }
 import ./drive { Order }
-import ./helpers { advised_orders, dig, grout, left_in_the_fault, toward_the_wet_fault }
+import ./helpers {
+  advised_orders, dig, grout, left_in_the_fault, toward_the_wet_fault, up_to_the_wet_gneiss,
+}
 import ./page_helpers { open_drive, progress, time_used }
 
 with test_tabs
@@ -122,8 +124,7 @@ test "a reading falls due during a treatment, and she may treat in the hold with
 }
 
 test "wet gneiss is drained first, for the hours that the advice gives, and then gets a lighter class" {
-  to_the_water = List.filled(3, dig(6, :spot_bolts)) + [:read_markers, dig(2, :spot_bolts)]
-  tab = open_drive(to_the_water + [:probe, :read_markers], mountain: 38)
+  tab = open_drive(up_to_the_wet_gneiss(), mountain: 38)
   expect time_used(tab) == "35 h" and headline(tab) == ["Treat first", "Drain the ground ahead"]
   expect tab.texts(css(".why"))
     == ["Treating 20–32 m takes 4 h, and saves 12 h of digging in the ground that's been probed."]

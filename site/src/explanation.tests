@@ -3,7 +3,9 @@ import ./detours { Detour }
 import ./drive { Drive, Order }
 import ./mountain { Mountain, MountainNumber }
 import ./ground { Ground }
-import ./helpers { dig, drain, drive_after, drive_on, meters, drive_then, up_to_the_schist }
+import ./helpers {
+  dig, drive_after, drive_on, drive_then, meters, up_to_the_drained_schist, up_to_the_schist,
+}
 
 fn explanation_after(orders: [Order]) -> Text? {
   book = drive_after(orders).book
@@ -22,8 +24,7 @@ test "a section that has been given enough isn't said to have too little support
 }
 
 test "schist that was found wet isn't suspected of squeezing once it's drained" {
-  to_the_schist = List.filled(3, dig(6, :spot_bolts)) + [:read_markers, dig(3, :spot_bolts)]
-  var played = drive_on(34, to_the_schist + [:probe, drain, :read_markers])
+  var played = drive_on(34, up_to_the_drained_schist())
   expect played.book.hour == 40 and played.book.treatments[0].meters == meters(21, 33)
   expect planning.conditions_ahead(played.book, played.book.seen)[0].load(3) == 30
   for order in [dig(3, :girders)] + List.filled(12, Order.read_markers) {

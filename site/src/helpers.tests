@@ -123,6 +123,12 @@ pub fn up_to_the_wet_gneiss() -> List<Order> {
   List.filled(3, dig(6, :spot_bolts)) + [:read_markers, dig(2, :spot_bolts), :probe, :read_markers]
 }
 
+// On mountain 34, these take 40 hours, and leave the face at 21 m with drained schist ahead.
+pub fn up_to_the_drained_schist() -> List<Order> {
+  List.filled(3, dig(6, :spot_bolts))
+    + [:read_markers, dig(3, :spot_bolts), :probe, drain, :read_markers]
+}
+
 // On mountain 5, these leave S4 running away in a wet fault at hour 70, read once and never late.
 pub fn left_in_the_fault() -> List<Order> {
   arches = dig(2, :arches)

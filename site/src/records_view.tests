@@ -1,6 +1,6 @@
 import test_tabs { BrowserTab, css }
 import ./drive { Order }
-import ./helpers { dig, drain, grout, meters, toward_the_wet_fault }
+import ./helpers { dig, drain, grout, meters, toward_the_wet_fault, up_to_the_drained_schist }
 import ./page_helpers { open_drive }
 import ./support { Support }
 
@@ -72,8 +72,7 @@ test "grout on both sides of a wet fault is listed as two stretches" {
 }
 
 test "a drained section is listed with its own class, in the ground as it was found" {
-  to_the_schist = List.filled(3, dig(6, :spot_bolts)) + [:read_markers, dig(3, :spot_bolts)]
-  tab = open_drive(to_the_schist + [:probe, drain, :read_markers], mountain: 34)
+  tab = open_drive(up_to_the_drained_schist(), mountain: 34)
   tab.click("Class III, Girders")
   expect tab.texts(css(".bar b")) == ["30", "34"]
   tab.click("Advance 3 m with class III")

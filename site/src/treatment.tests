@@ -1,5 +1,8 @@
 import ./drive { Drive, Order }
-import ./helpers { dig, drain, drive_after, drive_on, grout, meters, meters_of, up_to_the_schist }
+import ./helpers {
+  dig, drain, drive_after, drive_on, grout, meters, meters_of, up_to_the_drained_schist,
+  up_to_the_schist,
+}
 import ./logbook { Logbook }
 
 fn listed(played: Drive) -> List<(Treatment, List<Size>, Size)> {
@@ -34,7 +37,6 @@ test "grout doesn't stop a squeeze, and a drain doesn't start one" {
   twelve = List.filled(12, Order.read_markers)
   grouted = drive_after(up_to_the_schist() + [:probe, grout, dig(4, :shotcrete)] + twelve)
   expect grouted.book.markers[5].is_accelerating()
-  to_wet_schist = List.filled(3, dig(6, :spot_bolts)) + [dig(3, :spot_bolts), :probe]
-  drained = drive_on(34, to_wet_schist + [drain, dig(3, :girders)] + twelve)
+  drained = drive_on(34, up_to_the_drained_schist() + [dig(3, :girders)] + twelve)
   expect not drained.book.markers[4].has_accelerated()
 }
