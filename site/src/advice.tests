@@ -1,11 +1,12 @@
 import ./detours { Detour }
-import ./drive { Drive, is_doomed, probe_length }
+import ./drive { Drive, probe_length }
 import ./helpers {
   after_advice, bolted_in_time, bolted_too_late, dig, drive_after, drive_on, drive_then, grout,
   left_in_the_fault, meters_of, ringed_in_time, up_to_the_schist, up_to_the_wet_gneiss,
 }
 import ./mountain { Mountain, MountainNumber }
 import ./neglect { Neglect }
+import ./real_walls { is_doomed }
 import ./support { Plan, Remedy }
 
 fn advice_after(orders: [Order]) -> Advice {

@@ -1,7 +1,7 @@
 import ./advice { advise }
-import ./drive { is_doomed }
 import ./helpers { marker_with, meters_of }
 import ./neglect { Neglect }
+import ./real_walls { is_doomed }
 
 fn curve_for(readings: [(Size, Size)]) -> Curve {
   fit(marker_with(readings).readings) else panic("there are too few readings")

@@ -1,6 +1,6 @@
-import ./drive { is_doomed }
 import ./helpers { drive_on, drive_then, left_in_the_fault, meters_of }
 import ./neglect { Neglect }
+import ./real_walls { is_doomed }
 
 test "two hours can decide whether a new lining stops a wall" {
   book = drive_on(5, left_in_the_fault()).book
