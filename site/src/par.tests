@@ -34,13 +34,9 @@ test "the advice recovers from any one round, however rash" (
   expect played.caved_in is none and not advice.is_on_hold(played.book)
 }
 
-test "treatments bring par down, over the first 300 mountains" {
+test "par is what it always has been, over the first 300 mountains" {
   set_time_limit(300s)
-  total = List.filled_by(300, index => par_hours(index + 1)).sum()
-  expect total < 132_407
-
-  // This is what it was before the planner recommended a round.
-  expect total == 125_321
+  expect List.filled_by(300, index => par_hours(index + 1)).sum() == 125_321
 }
 
 // Par alone would miss two orders that changed places.
