@@ -81,8 +81,8 @@ pub fn recommend_round(book: Logbook) -> Plan? {
 
 // The tunnel is through, and every section is settling or settled, by a reading that isn't overdue.
 pub spec fn is_fit_to_hand_over(book: Logbook) -> Bool {
-  book.face == ground.tunnel_length and every index, marker in book.markers {
-    (trend_of(book, index) is :settling | :settled) and book.hour - marker.latest().hour <= 24
+  book.face == ground.tunnel_length and every section, marker in book.markers {
+    (trend_of(book, section) is :settling | :settled) and book.hour - marker.latest().hour <= 24
   }
 }
 
@@ -166,8 +166,8 @@ fn answer_hold(book: Logbook) -> Advice? {
     (given.order is :read_markers | :reinforce(_, _)) and given.order.is_possible(book)
   }
 
-  accelerating = book.section_indexes().filter(index => book.markers[index].is_accelerating())
-  for section in accelerating.sorted_by(index => -book.markers[index].latest().microns) {
+  accelerating = book.section_indexes().filter(section => book.markers[section].is_accelerating())
+  for section in accelerating.sorted_by(section => -book.markers[section].latest().microns) {
     if next_remedy(book, section) is some(remedy) {
       return Advice { order: :reinforce(section, remedy), reason: :accelerating(section) }
     }
@@ -185,10 +185,10 @@ fn answer_hold(book: Logbook) -> Advice? {
 fn rescue(book: Logbook) -> Advice? {
   claim if result is some(given) { given.reason is :cannot_wait(_) }
 
-  for index, marker in book.markers {
+  for section, marker in book.markers {
     if marker.is_overdue(book.hour) { continue }
-    if urgent_remedy(book, index, Order.read_markers.hours()) is some(remedy) {
-      return Advice { order: :reinforce(index, remedy), reason: :cannot_wait(index) }
+    if urgent_remedy(book, section, Order.read_markers.hours()) is some(remedy) {
+      return Advice { order: :reinforce(section, remedy), reason: :cannot_wait(section) }
     }
   }
 
@@ -197,10 +197,10 @@ fn rescue(book: Logbook) -> Advice? {
 
 // A wall that has begun to slow down may still be going too fast to stop in time.
 fn avert_cave_in(book: Logbook) -> Advice? {
-  for index in book.section_indexes() {
-    final = creep.curve_of(book, index)?.final_millimeters() else continue
-    if final >= creep.collapse_millimeters and next_remedy(book, index) is some(remedy) {
-      return Advice { order: :reinforce(index, remedy), reason: :slowing_too_late(index) }
+  for section in book.section_indexes() {
+    final = creep.curve_of(book, section)?.final_millimeters() else continue
+    if final >= creep.collapse_millimeters and next_remedy(book, section) is some(remedy) {
+      return Advice { order: :reinforce(section, remedy), reason: :slowing_too_late(section) }
     }
   }
 
@@ -210,17 +210,17 @@ fn avert_cave_in(book: Logbook) -> Advice? {
 // Something short of a hold that another reading would clear up.
 fn doubt(book: Logbook) -> Reason? {
   proved require not is_on_hold(book)
-  spec are_all_settling = every index in 0..book.markers.size {
-    trend_of(book, index) is :settling | :settled
+  spec are_all_settling = every section in 0..book.markers.size {
+    trend_of(book, section) is :settling | :settled
   }
 
   claim if are_all_settling { result is none }
   claim if result is none and book.meters_left() == 0 { are_all_settling }
 
-  for index in 0..book.markers.size {
-    match trend_of(book, index) {
-      :creeping => return :not_settling(index)
-      :too_early if needs_watching(book, index) => return :no_trend_yet(index)
+  for section in 0..book.markers.size {
+    match trend_of(book, section) {
+      :creeping => return :not_settling(section)
+      :too_early if needs_watching(book, section) => return :no_trend_yet(section)
       else => {}
     }
   }
@@ -228,10 +228,10 @@ fn doubt(book: Logbook) -> Reason? {
   none
 }
 
-fn needs_watching(book: Logbook, index: Size) -> Bool {
-  is_weak = book.worst_ground(book.sections[index]).rock.is_weak
-  hours_unread = book.hour - book.markers[index].latest().hour
+fn needs_watching(book: Logbook, section: Size) -> Bool {
+  is_weak = book.worst_ground(section).rock.is_weak
+  hours_unread = book.hour - book.markers[section].latest().hour
   book.meters_left() == 0
-    or book.shortfall(index) > 0
+    or book.shortfall(section) > 0
     or (is_weak and hours_unread >= watching_hours)
 }

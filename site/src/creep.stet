@@ -42,18 +42,18 @@ fn shape(growth: F64, hours: F64) -> F64 { (growth * hours).expm1() / growth }
 
 // The curve that the page shows and the advice goes by. A fit lags behind a remedy, so one that
 // points to a cave-in is left out if the wall is known to stop. An alarm keeps its curve.
-pub fn curve_of(book: Logbook, index: Size) -> Curve? {
-  curve = try fit_section(book, index)
-  if curve.safe_final_millimeters() is not none or book.markers[index].is_accelerating() {
+pub fn curve_of(book: Logbook, section: Size) -> Curve? {
+  curve = try fit_section(book, section)
+  if curve.safe_final_millimeters() is not none or book.markers[section].is_accelerating() {
     return curve
   }
 
-  if fate_of(book, index) == :stops { none } else { curve }
+  if fate_of(book, section) == :stops { none } else { curve }
 }
 
 // A remedy changes how fast a wall slows, so the fit drops the earlier readings as soon as it can.
-pub fn fit_section(book: Logbook, index: Size) -> Curve? {
-  fit(book.readings_since_remedy(index)) else fit(book.markers[index].readings)
+pub fn fit_section(book: Logbook, section: Size) -> Curve? {
+  fit(book.readings_since_remedy(section)) else fit(book.markers[section].readings)
 }
 
 // The least-squares curve through the latest readings. It takes three of them.
@@ -104,8 +104,8 @@ pub table Trend | label: Str {
   settled       | "Settled"
 }
 
-pub fn trend_of(book: Logbook, index: Size) -> Trend {
-  spec watched = book.markers[index]
+pub fn trend_of(book: Logbook, section: Size) -> Trend {
+  spec watched = book.markers[section]
 
   // A fit can't smooth an alarm away.
   claim (result == :accelerating) == watched.is_accelerating()
@@ -113,18 +113,18 @@ pub fn trend_of(book: Logbook, index: Size) -> Trend {
 
   // A wall is settling when it isn't speeding up, and its curve levels off short of a cave-in.
   claim (result is :settling | :settled)
-    == (not watched.is_accelerating() and levels_off_safely(book, index))
+    == (not watched.is_accelerating() and levels_off_safely(book, section))
 
-  marker = book.markers[index]
+  marker = book.markers[section]
   if marker.is_accelerating() { return :accelerating }
   if marker.readings.size < 3 { return :too_early }
-  curve = curve_of(book, index) else return :creeping
+  curve = curve_of(book, section) else return :creeping
   final = curve.safe_final_millimeters() else return :creeping
   if final - marker.latest().millimeters() < settled_within { :settled } else { :settling }
 }
 
-spec fn levels_off_safely(book: Logbook, index: Size) -> Bool {
-  curve_of(book, index) is some(curve)
+spec fn levels_off_safely(book: Logbook, section: Size) -> Bool {
+  curve_of(book, section) is some(curve)
     and curve.growth < 0.0
     and curve.final_millimeters() is some(final)
     and final < 150.0

@@ -17,8 +17,8 @@ pub view CreepPanel() {
         <Icon name={icons.ruler}/>"Read the markers"
       </OrderButton>
     </header>
-    if session.selected is some(index) {
-      <SectionCreep index={index}/>
+    if session.selected is some(section) {
+      <SectionCreep section={section}/>
     } else {
       <p class="empty">
         "Each section that you dig gets a marker. Read them at least every {marker.reading_interval} hours. After three readings, a fitted curve shows whether the walls are settling."
@@ -27,61 +27,61 @@ pub view CreepPanel() {
   </section>
 }
 
-view SectionCreep(index: Size) {
-  live watched = session.book.markers[index]
-  live curve = creep.curve_of(session.book, index)
+view SectionCreep(section: Size) {
+  live watched = session.book.markers[section]
+  live curve = creep.curve_of(session.book, section)
 
-  <Heading index={index}/>
-  <div class="plot" data-trend={session.trends[index]}>
+  <Heading section={section}/>
+  <div class="plot" data-trend={session.trends[section]}>
     <CreepChart
       marker={@watched}
       curve={@curve}
-      reinforcements={session.book.reinforcements_of(index)}
+      reinforcements={session.book.reinforcements_of(section)}
       now={session.book.hour}
     />
   </div>
   <Figures watched={@watched} curve={@curve}/>
-  <Remedies index={index}/>
+  <Remedies section={section}/>
 }
 
-view Remedies(index: Size) {
+view Remedies(section: Size) {
   <div class="remedies" role="group" aria-label="Reinforce this section">
     for remedy in Remedy.all {
-      <OrderButton order={:reinforce(index, remedy)} class="small">
-        if session.book.has_remedy(index, remedy) { <Icon name={icons.check}/> }
+      <OrderButton order={:reinforce(section, remedy)} class="small">
+        if session.book.has_remedy(section, remedy) { <Icon name={icons.check}/> }
         "{remedy.label} +{remedy.strength}"
       </OrderButton>
     }
   </div>
 }
 
-view Heading(index: Size) {
-  live section = session.book.sections[index]
+view Heading(section: Size) {
+  live dug = session.book.sections[section]
 
   <div class="heading">
     <button
       class="icon small ghost"
       aria-label="Previous section"
-      disabled={index == 0}
-      on.click={session.select(index - 1)}
+      disabled={section == 0}
+      on.click={session.select(section - 1)}
     >
       <Icon name={icons.chevron_left}/>
     </button>
     <button
       class="icon small ghost"
       aria-label="Next section"
-      disabled={index + 1 == session.book.sections.size}
-      on.click={session.select(index + 1)}
+      disabled={section + 1 == session.book.sections.size}
+      on.click={session.select(section + 1)}
     >
       <Icon name={icons.chevron_right}/>
     </button>
     <h3>
-      "{section_name(index)} "
+      "{section_name(section)} "
       <small>
-        "{wording.stretch(@section.from, @section.to())}, class {@section.support.numeral} in {session.book.worst_ground(@section).noun()}"
+        "{wording.stretch(@dug.from, @dug.to())}, class {@dug.support.numeral} in {session.book.worst_ground(section).noun()}"
       </small>
     </h3>
-    <TrendBadge trend={session.trends[index]}/>
+    <TrendBadge trend={session.trends[section]}/>
   </div>
 }
 

@@ -210,7 +210,8 @@ spec fn has_read(walls: [Wall], before: Logbook, after: Logbook) -> Bool {
 
 fn Drive.finish_round(edit self, plan: Plan) {
   @book.record_advance(@mountain.truth[@book.face..@book.face + plan.length], plan.support)
-  dug = @book.sections[@book.sections.size - 1]
-  is_squeezing = @mountain.squeezing.has(@book.worst_meter(dug))
-  @walls.push(Wall(@book.worst_ground(dug).rock, @book.load(dug), is_squeezing: is_squeezing))
+  section = @book.sections.size - 1
+  (rock, load) = (@book.worst_ground(section).rock, @book.load(section))
+  is_squeezing = @mountain.squeezing.has(@book.worst_meter(section))
+  @walls.push(Wall(rock, load, is_squeezing: is_squeezing))
 }

@@ -71,7 +71,7 @@ test "whatever is ordered, the logbook has the true ground and the class that wa
 
   book = played.book
   expect book.seen == played.mountain.truth[..book.seen.size]
-  expect book.sections.flat_map(section => List.filled(section.length, section.support)) == chosen
+  expect book.sections.flat_map(dug => List.filled(dug.length, dug.support)) == chosen
 }
 
 test "a remedy that a cave-in interrupts stays listed, after the earlier ones" {

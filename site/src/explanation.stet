@@ -109,8 +109,8 @@ pub fn offer(kind: Treatment, book: Logbook) -> Text {
 
 // A sentence for each kind of alarm that's holding the face.
 pub fn alarms(book: Logbook) -> List<Text> {
-  accelerating = book.section_indexes().filter(index => book.markers[index].is_accelerating())
-  overdue = book.section_indexes().filter(index => book.markers[index].is_overdue(book.hour))
+  accelerating = book.section_indexes().filter(section => book.markers[section].is_accelerating())
+  overdue = book.section_indexes().filter(section => book.markers[section].is_overdue(book.hour))
   var found = List<Text>()
   if not accelerating.is_empty() { found.push("Accelerating: {names(accelerating)}.") }
   if not overdue.is_empty() { found.push("Reading overdue: {names(overdue)}.") }

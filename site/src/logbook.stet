@@ -1,5 +1,8 @@
 // The site's record: everything that the geologist has done and seen, and nothing that's still
 // hidden in the mountain. The advice and her drawing are worked out from this.
+//
+// Throughout the program, a `section` is a position in the logbook's sections, which is also that
+// of its marker. The record at that position is called `dug`.
 import ./condition { Condition, find_worst }
 import ./ground { Band, Ground, RoundLength, band_at, tunnel_length }
 import ./marker { Marker, Reading }
@@ -17,7 +20,7 @@ pub data ProbeHole { from: Size, to: Size }
 
 pub fn ProbeHole.has(self, meter: Int) -> Bool { @from <= meter < @to }
 
-// `section` is a position in the logbook's sections, and `hour` is when the work began.
+// `hour` is when the work began.
 pub data Reinforcement { section: Size, remedy: Remedy, hour: Size }
 
 // A section's strength in some hour, where `added` are its reinforcements. Each helps from the hour
@@ -46,7 +49,7 @@ pub type Logbook {
 }
   // Each dug meter has exactly one initial support class, and no other meter has any.
   claim every meter: Int {
-    @sections.count(section => section.has(meter)) == if 0 <= meter < @face { 1 } else { 0 }
+    @sections.count(dug => dug.has(meter)) == if 0 <= meter < @face { 1 } else { 0 }
   }
   // Nothing that's done later changes or drops the record of a section or of a reinforcement.
   claim every method { keeps_sections(old self, self) }
@@ -74,7 +77,7 @@ pub type Logbook {
   claim every marker in @markers { marker.latest().hour <= @hour }
 
 spec fn keeps_sections(before: Logbook, after: Logbook) -> Bool {
-  every index, section in before.sections { after.sections.get(index) == section }
+  every section, dug in before.sections { after.sections.get(section) == dug }
 }
 
 spec fn keeps_reinforcements(before: Logbook, after: Logbook) -> Bool {
@@ -139,7 +142,7 @@ pub fn Logbook.record_treatment(edit self, kind: Treatment) {
 }
 
 pub fn Logbook.section_indexes(self) -> List<Size> {
-  List.filled_by(@sections.size, index => index)
+  List.filled_by(@sections.size, section => section)
 }
 
 pub fn Logbook.meters_left(self) -> Size { tunnel_length - @face }
@@ -192,20 +195,21 @@ pub fn Logbook.conditions(self, from: Size, to: Size) -> List<Condition> {
 }
 
 // The meter that a section's walls go by.
-pub fn Logbook.worst_meter(self, section: Section) -> Size {
-  section.from + find_worst(@conditions(section.from, section.to()), section.length)
+pub fn Logbook.worst_meter(self, section: Size) -> Size {
+  dug = @sections[section]
+  dug.from + find_worst(@conditions(dug.from, dug.to()), dug.length)
 }
 
 // That meter's ground, as it was found.
-pub fn Logbook.worst_ground(self, section: Section) -> Ground { @seen[@worst_meter(section)] }
+pub fn Logbook.worst_ground(self, section: Size) -> Ground { @seen[@worst_meter(section)] }
 
 // How hard a section's ground presses on its support, leaving out any squeeze.
-pub fn Logbook.load(self, section: Section) -> Int {
-  @condition(@worst_meter(section)).load(section.length)
+pub fn Logbook.load(self, section: Size) -> Int {
+  @condition(@worst_meter(section)).load(@sections[section].length)
 }
 
 // A round may cross a contact. Its walls then move with the band that has its worst ground.
-pub fn Logbook.worst_band(self, section: Section) -> Band { band_at(@seen, @worst_meter(section)) }
+pub fn Logbook.worst_band(self, section: Size) -> Band { band_at(@seen, @worst_meter(section)) }
 
 pub fn Logbook.reinforcements_of(self, section: Size) -> List<Reinforcement> {
   @reinforcements.filter(added => added.section == section)
@@ -222,15 +226,13 @@ pub fn Logbook.has_remedy(self, section: Size, remedy: Remedy) -> Bool {
   @reinforcements.any(added => added.section == section and added.remedy == remedy)
 }
 
+// A section's strength now.
 pub fn Logbook.strength(self, section: Size) -> Int {
-  @sections[section].support.strength
-    + @reinforcements_of(section).sum(added => added.remedy.strength)
+  @sections[section].strength_at(@reinforcements_of(section), @hour)
 }
 
 // How much more strength a section's ground calls for. It's negative if there's some to spare.
-pub fn Logbook.shortfall(self, section: Size) -> Int {
-  @load(@sections[section]) - @strength(section)
-}
+pub fn Logbook.shortfall(self, section: Size) -> Int { @load(section) - @strength(section) }
 
 // People count sections from 1.
 pub fn section_name(section: Size) -> Text { "S{section + 1}" }

@@ -19,7 +19,7 @@ pub fn cross_section(book: Logbook, forecast: Line) -> List<Meter> {
 
   // Rock that hasn't been probed or dug is inferred, and no other rock is.
   claim every at, meter in result {
-    is_dug = any section in book.sections { section.from <= at < section.from + section.length }
+    is_dug = any dug in book.sections { dug.from <= at < dug.from + dug.length }
     is_probed = any hole in book.holes { hole.from <= at < hole.to }
     (meter.evidence == :inferred) == not (is_dug or is_probed)
       and (meter.evidence == :dug) == is_dug

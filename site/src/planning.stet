@@ -91,17 +91,15 @@ fn careful_plans(ahead: [Condition]) -> List<Plan> {
 // A reinforced section in the same band as the face, which sped up while its support should have
 // been enough. It shows that this band presses harder than it looks.
 pub fn squeezed_section(book: Logbook, line: [Ground]) -> Size? {
-  book.reinforcements.map(added => added.section).last_where(index => {
-    band_at(line, book.worst_meter(book.sections[index])).has(book.face)
-      and shows_squeeze(book, index)
+  book.reinforcements.map(added => added.section).last_where(section => {
+    band_at(line, book.worst_meter(section)).has(book.face) and shows_squeeze(book, section)
   })
 }
 
 // Only the readings since a section has had the strength for its load can show a squeeze.
-fn shows_squeeze(book: Logbook, index: Size) -> Bool {
-  (section, marker) = (book.sections[index], book.markers[index])
-  (load, added) = (book.load(section), book.reinforcements_of(index))
-  first_held =
-    marker.readings.first_where(reading => section.strength_at(added, reading.hour) >= load)
+fn shows_squeeze(book: Logbook, section: Size) -> Bool {
+  (dug, marker) = (book.sections[section], book.markers[section])
+  (load, added) = (book.load(section), book.reinforcements_of(section))
+  first_held = marker.readings.first_where(reading => dug.strength_at(added, reading.hour) >= load)
   first_held is some(reading) and marker.has_accelerated(since: reading.hour)
 }

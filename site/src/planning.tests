@@ -64,15 +64,15 @@ test "a band is said to squeeze only if it does" (detour: Detour) {
 }
 
 // Whether a marker has sped up in the readings since its section had the strength for its load.
-fn has_sped_up_though_held(book: Logbook, index: Size) -> Bool {
-  var missing = book.load(book.sections[index]) - book.sections[index].support.strength, since = 0
-  for added in book.reinforcements_of(index) {
+fn has_sped_up_though_held(book: Logbook, section: Size) -> Bool {
+  var missing = book.load(section) - book.sections[section].support.strength, since = 0
+  for added in book.reinforcements_of(section) {
     if missing > 0 {
       (missing, since) = (missing - added.remedy.strength, added.hour)
     }
   }
 
-  held = book.markers[index].readings.filter(reading => reading.hour >= since)
+  held = book.markers[section].readings.filter(reading => reading.hour >= since)
   missing <= 0 and any i in 2..held.size { speeds_up(held[i - 2], held[i - 1], held[i]) }
 }
 

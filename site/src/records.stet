@@ -55,7 +55,7 @@ pub fn support_rows(book: Logbook) -> List<SupportRow> {
       from: dug.from,
       to: dug.to(),
       support: dug.support,
-      ground: book.worst_ground(dug).noun(),
+      ground: book.worst_ground(section).noun(),
       hour: dug.finished_hour,
     }
   })

@@ -32,7 +32,7 @@ pub live holds_ignored = @diary.count(entry => entry.is_against_hold)
 pub live likely = outlook.cross_section(@book, @replayed.forecast())
 pub live ahead = planning.conditions_ahead(@book, @likely_ground)
 pub live squeezed_section = planning.squeezed_section(@book, @likely_ground)
-pub live trends = @book.section_indexes().map(index => creep.trend_of(@book, index))
+pub live trends = @book.section_indexes().map(section => creep.trend_of(@book, section))
 pub live recommended = advise(@book)
 pub live recommended_round = advice.recommend_round(@book)
 pub live is_on_hold = advice.is_on_hold(@book)

@@ -7,8 +7,8 @@ import ./session
 import ./support { Remedy }
 
 pub view Tunnel() {
-  for index, section in session.book.sections key index {
-    <DugSection index={index} section={section}/>
+  for section, dug in session.book.sections key section {
+    <DugSection section={section} dug={dug}/>
   }
   if session.plan is some(plan) {
     <rect
@@ -23,55 +23,50 @@ pub view Tunnel() {
 
   // The lamps come last, so that the rig never hides an alarm.
   <g class="lamps">
-    for index, section in session.book.sections key index {
-      <g transform="translate({scene.middle_of(section.from, section.to())} {scene.axis + 3})">
+    for section, dug in session.book.sections key section {
+      <g transform="translate({scene.middle_of(dug.from, dug.to())} {scene.axis + 3})">
         <Lamp
-          trend={session.trends[index]}
-          is_overdue={session.book.markers[index].is_overdue(session.book.hour)}
+          trend={session.trends[section]}
+          is_overdue={session.book.markers[section].is_overdue(session.book.hour)}
         />
       </g>
     }
   </g>
 }
 
-view DugSection(index: Size, section: Section) {
-  live left = x_of(section.from)
-  live width = section.length * scene.pixels_per_meter
-  live middle = scene.middle_of(section.from, section.to())
+view DugSection(section: Size, dug: Section) {
+  live left = x_of(dug.from)
+  live width = dug.length * scene.pixels_per_meter
+  live middle = scene.middle_of(dug.from, dug.to())
 
   // The click is a shortcut. The keyboard has the buttons above the chart and in the tables.
-  <g
-    class="dug"
-    role="presentation"
-    data-support={section.support}
-    on.click={session.select(index)}
-  >
+  <g class="dug" role="presentation" data-support={dug.support} on.click={session.select(section)}>
     <rect class="bore" x={@left} y={scene.roof} width={@width} height={scene.floor - scene.roof}/>
     <rect class="lining" x={@left} y={scene.roof} width={@width} height="11"/>
-    <text class="support-class" x={@middle} y={scene.roof + 9}>{section.support.numeral}</text>
-    for added in session.book.reinforcements_of(index) key added.remedy {
-      <path class="added" data-remedy={added.remedy} d={remedy_path(added.remedy, section)}/>
+    <text class="support-class" x={@middle} y={scene.roof + 9}>{dug.support.numeral}</text>
+    for added in session.book.reinforcements_of(section) key added.remedy {
+      <path class="added" data-remedy={added.remedy} d={remedy_path(added.remedy, dug)}/>
     }
-    if session.ending == :caved_in(index) {
+    if session.ending == :caved_in(section) {
       <path
         class="rubble"
         d="M {@left} {scene.floor} V {scene.roof} l {@width / 3} -22 l {@width / 3} 7 L {@left + @width} {scene.roof} V {scene.floor} z"
       />
     }
-    if session.selected == index {
+    if session.selected == section {
       <g class="flag" transform="translate({@middle} {scene.axis - scene.exposed_depth - 2})">
         <path d="M 0 0 l -5 -6 h -11 v -16 h 32 v 16 h -11 z"/>
-        <text y="-10">{section_name(index)}</text>
+        <text y="-10">{section_name(section)}</text>
       </g>
     }
   </g>
 }
 
-fn remedy_path(remedy: Remedy, section: Section) -> Text {
-  (left, right) = (x_of(section.from) + 1, x_of(section.to()) - 1)
+fn remedy_path(remedy: Remedy, dug: Section) -> Text {
+  (left, right) = (x_of(dug.from) + 1, x_of(dug.to()) - 1)
   match remedy {
     :long_bolts =>
-      "M {left + 4} {scene.roof} " + "v -13 m {scene.pixels_per_meter} 13 ".repeat(section.length)
+      "M {left + 4} {scene.roof} " + "v -13 m {scene.pixels_per_meter} 13 ".repeat(dug.length)
     :closed_ring => "M {left} {scene.floor + 3} H {right}"
     :new_lining => "M {left} {scene.roof - 1} H {right} V {scene.floor - 1} H {left} z"
   }
@@ -79,8 +74,8 @@ fn remedy_path(remedy: Remedy, section: Section) -> Text {
 
 // A short section with just this remedy, for the legend.
 pub view RemedySample(remedy: Remedy) {
-  live section = Section { from: 0, length: 4, support: :shotcrete, finished_hour: 0 }
-  live width = @section.length * scene.pixels_per_meter
+  live dug = Section { from: 0, length: 4, support: :shotcrete, finished_hour: 0 }
+  live width = @dug.length * scene.pixels_per_meter
 
   <svg viewBox="{x_of(0) - 2} {scene.roof - 14} {@width + 4} 56" aria-hidden="true">
     <rect
@@ -90,7 +85,7 @@ pub view RemedySample(remedy: Remedy) {
       width={@width}
       height={scene.floor - scene.roof}
     />
-    <path class="sample" data-remedy={remedy} d={remedy_path(remedy, @section)}/>
+    <path class="sample" data-remedy={remedy} d={remedy_path(remedy, @dug)}/>
   </svg>
 }
 
