@@ -4,6 +4,7 @@ import ./drive { probe_length }
 import ./ground { full_squeeze }
 import ./logbook { Logbook, section_name }
 import ./planning
+import ./squeeze
 import ./treating { Saving }
 import ./treatment { Treatment }
 import ./wording
@@ -52,7 +53,7 @@ fn worth_treating(saving: Saving, book: Logbook) -> Text {
 }
 
 fn all_clear(book: Logbook) -> Text {
-  if planning.squeezed_section(book, book.seen) is some(section) { return known_squeeze(section) }
+  if squeeze.shown_by(book, book.seen) is some(section) { return known_squeeze(section) }
 
   "No marker shows acceleration, no reading is overdue, and the probe covers the whole round."
 }

@@ -3,12 +3,13 @@
 import ./condition { Condition, find_worst }
 import ./ground { Ground, band_at, longest_round }
 import ./logbook { Logbook }
+import ./squeeze
 import ./support { Plan, lightest_for }
 
 // The meters from the face on, as a round would meet them. `line` is the ground that's been seen,
 // and may go on with a guess at the rest.
 pub fn conditions_ahead(book: Logbook, line: [Ground]) -> List<Condition> {
-  squeezing = squeezed_section(book, line).map(_ => band_at(line, book.face))
+  squeezing = squeeze.shown_by(book, line).map(_ => band_at(line, book.face))
   List.filled_by(line.size - book.face, offset => {
     meter = book.face + offset
     found = if meter < book.seen.size {
@@ -86,20 +87,4 @@ fn careful_plans(ahead: [Condition]) -> List<Plan> {
   }
 
   plans
-}
-
-// A reinforced section in the same band as the face, which sped up while its support should have
-// been enough. It shows that this band presses harder than it looks.
-pub fn squeezed_section(book: Logbook, line: [Ground]) -> Size? {
-  book.reinforcements.map(added => added.section).last_where(section => {
-    band_at(line, book.worst_meter(section)).has(book.face) and shows_squeeze(book, section)
-  })
-}
-
-// Only the readings since a section has had the strength for its load can show a squeeze.
-fn shows_squeeze(book: Logbook, section: Size) -> Bool {
-  (dug, marker) = (book.sections[section], book.markers[section])
-  (load, added) = (book.load(section), book.reinforcements_of(section))
-  first_held = marker.readings.first_where(reading => dug.strength_at(added, reading.hour) >= load)
-  first_held is some(reading) and marker.has_accelerated(since: reading.hour)
 }

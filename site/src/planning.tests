@@ -1,8 +1,5 @@
-import ./detours { Detour }
 import ./drive { Order }
 import ./helpers { untreated_to_meter, dig, drive_after, grout, meters_of, up_to_the_schist }
-import ./marker { speeds_up }
-import ./neglect { Neglect }
 
 fn plan_for(core: [Ground]) -> Plan? {
   var book = Logbook()
@@ -50,42 +47,4 @@ test "a squeezed round that ends in granite doesn't raise the class for the gran
   book = drive_after(across + [:reinforce(11, :long_bolts)]).book
   expect book.face == 40 and book.markers[11].is_accelerating()
   expect best_plan(book) == Plan { length: 6, support: :shotcrete }
-}
-
-test "a band is said to squeeze only if it does" (detour: Detour) {
-  set_time_limit(120s)
-  for stage in detour.stages() {
-    expect squeezed_section(stage.book, stage.book.seen) is none
-      or stage.mountain.squeezing.has(stage.book.face)
-    for offset, meter in conditions_ahead(stage.book, stage.book.seen) {
-      expect not meter.is_known_to_squeeze or stage.mountain.squeezing.has(stage.book.face + offset)
-    }
-  }
-}
-
-// Whether a marker has sped up in the readings since its section had the strength for its load.
-fn has_sped_up_though_held(book: Logbook, section: Size) -> Bool {
-  var missing = book.load(section) - book.sections[section].support.strength, since = 0
-  for added in book.reinforcements_of(section) {
-    if missing > 0 {
-      (missing, since) = (missing - added.remedy.strength, added.hour)
-    }
-  }
-
-  held = book.markers[section].readings.filter(reading => reading.hour >= since)
-  missing <= 0 and any i in 2..held.size { speeds_up(held[i - 2], held[i - 1], held[i]) }
-}
-
-test "a reinforced section shows a squeeze just when it has sped up behind enough support" (
-  neglect: Neglect,
-) {
-  set_time_limit(120s)
-  for ground in [neglect.ground, Ground { rock: :schist }] {
-    for stage in Neglect { ..neglect, ground }.stages() {
-      is_shown = squeezed_section(stage.book, List.filled(20, ground)) == 0
-      expect is_shown
-        == (not stage.book.reinforcements.is_empty() and has_sped_up_though_held(stage.book, 0))
-      if is_shown { expect stage.mountain.squeezing.has(0) }
-    }
-  }
 }

@@ -12,6 +12,7 @@ import ./mountain { MountainNumber }
 import ./outlook
 import ./par
 import ./planning
+import ./squeeze
 import ./support { Plan, Support }
 
 const first_plan = Plan { length: 4, support: :shotcrete }
@@ -31,7 +32,7 @@ pub live diary = @replayed.diary
 pub live holds_ignored = @diary.count(entry => entry.is_against_hold)
 pub live likely = outlook.cross_section(@book, @replayed.forecast())
 pub live ahead = planning.conditions_ahead(@book, @likely_ground)
-pub live squeezed_section = planning.squeezed_section(@book, @likely_ground)
+pub live squeezed_section = squeeze.shown_by(@book, @likely_ground)
 pub live trends = @book.section_indexes().map(section => creep.trend_of(@book, section))
 pub live recommended = advise(@book)
 pub live recommended_round = advice.recommend_round(@book)
