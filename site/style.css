@@ -18,7 +18,7 @@ html, body { background: var(--sidebar) }
 [data-support="arches"] { --support: #1d3c63; --on-support: #fff }
 
 [data-trend="accelerating"] { --trend: #f2453d }
-[data-trend="creeping"] { --trend: #e89b0c }
+[data-trend="not_settling"] { --trend: #e89b0c }
 [data-trend="too_early"] { --trend: #8e9ba6 }
 [data-trend="settling"] { --trend: #2ba3d4 }
 [data-trend="settled"] { --trend: #31b073 }

@@ -198,7 +198,7 @@ fn rescue(book: Logbook) -> Advice? {
 // A wall that has begun to slow down may still be going too fast to stop in time.
 fn avert_cave_in(book: Logbook) -> Advice? {
   for section in book.section_indexes() {
-    final = creep.curve_of(book, section)?.final_millimeters() else continue
+    final = creep.shown_curve(book, section)?.final_millimeters() else continue
     if final >= creep.collapse_millimeters and next_remedy(book, section) is some(remedy) {
       return Advice { order: :reinforce(section, remedy), reason: :slowing_too_late(section) }
     }
@@ -219,7 +219,7 @@ fn doubt(book: Logbook) -> Reason? {
 
   for section in 0..book.markers.size {
     match trend_of(book, section) {
-      :creeping => return :not_settling(section)
+      :not_settling => return :not_settling(section)
       :too_early if needs_watching(book, section) => return :no_trend_yet(section)
       else => {}
     }

@@ -1,7 +1,14 @@
 // Fits a creep curve to a marker's readings, to see whether the wall is settling and where.
+//
+// A wall has three forecasts, and each has its own job:
+// - `shown_curve` is drawn on the chart. It gives the trend, and finds a wall slowing too late.
+// - `final_if_reinforced` goes on from the fit, and chooses which remedy a wall in trouble gets.
+// - prognosis.stet needs no fit. It says whether a wall can wait for a reading, and keeps a curve
+//   from being shown if it points to a cave-in that won't come.
 import ./logbook { Logbook }
 import ./marker { Reading, collapse_microns, speeds_up }
 import ./prognosis { fate_of }
+import ./wall { coasting_distance }
 
 pub const collapse_millimeters = F64(collapse_microns) / 1000.0
 
@@ -40,9 +47,9 @@ fn Curve.safe_final_millimeters(self) -> F64? {
 // How far a wall moves in this many hours, if its speed starts at 1.
 fn shape(growth: F64, hours: F64) -> F64 { (growth * hours).expm1() / growth }
 
-// The curve that the page shows and the advice goes by. A fit lags behind a remedy, so one that
-// points to a cave-in is left out if the wall is known to stop. An alarm keeps its curve.
-pub fn curve_of(book: Logbook, section: Size) -> Curve? {
+// A fit lags behind a remedy, so one that points to a cave-in is left out if the wall is known to
+// stop. An alarm keeps its curve.
+pub fn shown_curve(book: Logbook, section: Size) -> Curve? {
   curve = try fit_section(book, section)
   if curve.safe_final_millimeters() is not none or book.markers[section].is_accelerating() {
     return curve
@@ -51,8 +58,17 @@ pub fn curve_of(book: Logbook, section: Size) -> Curve? {
   if fate_of(book, section) == :stops { none } else { curve }
 }
 
+// Where a wall would stop, in millimeters, if it were left with this much strength to spare from
+// now on. It coasts on from the fit's present speed, even if that fit isn't shown.
+pub fn final_if_reinforced(book: Logbook, section: Size, spare_strength: Size) -> F64 {
+  curve = fit_section(book, section) else panic("trouble takes three readings to show")
+  closed = curve.millimeters_at(F64(book.hour))
+  speed = curve.millimeters_at(F64(book.hour + 1)) - closed
+  closed + coasting_distance(speed, spare_strength)
+}
+
 // A remedy changes how fast a wall slows, so the fit drops the earlier readings as soon as it can.
-pub fn fit_section(book: Logbook, section: Size) -> Curve? {
+fn fit_section(book: Logbook, section: Size) -> Curve? {
   fit(book.readings_since_remedy(section)) else fit(book.markers[section].readings)
 }
 
@@ -98,7 +114,7 @@ fn squared_error(curve: Curve, readings: [Reading]) -> F64 {
 
 pub table Trend | label: Str {
   accelerating  | "Accelerating"
-  creeping      | "Not settling"
+  not_settling  | "Not settling"
   too_early     | "Too early"
   settling      | "Settling"
   settled       | "Settled"
@@ -118,13 +134,13 @@ pub fn trend_of(book: Logbook, section: Size) -> Trend {
   marker = book.markers[section]
   if marker.is_accelerating() { return :accelerating }
   if marker.readings.size < 3 { return :too_early }
-  curve = curve_of(book, section) else return :creeping
-  final = curve.safe_final_millimeters() else return :creeping
+  curve = shown_curve(book, section) else return :not_settling
+  final = curve.safe_final_millimeters() else return :not_settling
   if final - marker.latest().millimeters() < settled_within { :settled } else { :settling }
 }
 
 spec fn levels_off_safely(book: Logbook, section: Size) -> Bool {
-  curve_of(book, section) is some(curve)
+  shown_curve(book, section) is some(curve)
     and curve.growth < 0.0
     and curve.final_millimeters() is some(final)
     and final < 150.0

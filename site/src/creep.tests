@@ -40,14 +40,14 @@ fn trend_for(readings: [(Size, Size)]) -> Trend {
 test "each trend" {
   expect trend_for([(10, 8000)]) == :too_early
   expect trend_for([(10, 8000), (20, 16_001)]) == :accelerating
-  expect trend_for([(10, 100), (20, 200)]) == :creeping
+  expect trend_for([(10, 100), (20, 200)]) == :not_settling
   expect trend_for([(10, 8000), (20, 12_000)]) == :settling
   expect trend_for([(10, 8000), (60, 15_750)]) == :settled
   expect trend_for([(10, 0), (20, 0)]) == :settled
 }
 
 test "a wall that would cave in before it leveled off isn't settling" {
-  expect trend_for([(10, 80_000), (20, 120_000)]) == :creeping
+  expect trend_for([(10, 80_000), (20, 120_000)]) == :not_settling
 }
 
 test "a wall that will stop is neither said to be caving in, nor given a remedy" (
@@ -58,7 +58,7 @@ test "a wall that will stop is neither said to be caving in, nor given a remedy"
     (book, marker) = (stage.book, stage.book.markers[0])
     is_unread = book.reinforcements.any(added => added.hour >= marker.latest().hour)
     if is_doomed(stage, 0) or (neglect.ground.may_squeeze() and is_unread) { continue }
-    if curve_of(book, 0)?.final_millimeters() is some(final) { expect final < 150.0 }
+    if shown_curve(book, 0)?.final_millimeters() is some(final) { expect final < 150.0 }
     expect advise(book)?.order is not some(:reinforce(0, _))
   }
 }

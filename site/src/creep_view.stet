@@ -29,7 +29,7 @@ pub view CreepPanel() {
 
 view SectionCreep(section: Size) {
   live watched = session.book.markers[section]
-  live curve = creep.curve_of(session.book, section)
+  live curve = creep.shown_curve(session.book, section)
 
   <Heading section={section}/>
   <div class="plot" data-trend={session.trends[section]}>

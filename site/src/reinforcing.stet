@@ -1,9 +1,9 @@
-// Chooses the remedy for a section that's in trouble.
-import ./creep { collapse_millimeters }
+// Chooses the remedy for a section that's in trouble. creep.stet says which forecast does what.
+import ./creep { collapse_millimeters, final_if_reinforced }
 import ./ground { full_squeeze }
 import ./logbook { Logbook }
 import ./prognosis { fate_with }
-import ./support { Remedy, thousandths_kept }
+import ./support { Remedy }
 
 // A remedy has to stop a wall this far short of a cave-in, since the fit is only an estimate.
 const margin_millimeters = 10.0
@@ -31,14 +31,10 @@ fn unused_remedies(book: Logbook, section: Size) -> List<Remedy> {
   Remedy.all.filter(remedy => not book.has_remedy(section, remedy))
 }
 
-// A wall coasts on after it's been reinforced, and farther the less strength there is to spare.
+// Dry schist is taken to squeeze, so its remedy has to carry that too.
 fn stops_in_time(book: Logbook, section: Size, remedy: Remedy) -> Bool {
   squeeze = if book.worst_ground(section).may_squeeze() { full_squeeze } else { 0 }
   spare = remedy.strength - book.shortfall(section) - squeeze
-  if spare < 0 { return false }
-  curve = creep.fit_section(book, section) else panic("trouble takes three readings to show")
-  closed = curve.millimeters_at(F64(book.hour))
-  speed = curve.millimeters_at(F64(book.hour + 1)) - closed
-  coasting = speed * 1000.0 / F64(1000 - thousandths_kept(spare))
-  closed + coasting < collapse_millimeters - margin_millimeters
+  spare >= 0
+    and final_if_reinforced(book, section, spare) < collapse_millimeters - margin_millimeters
 }

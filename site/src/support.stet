@@ -37,16 +37,6 @@ pub fn lightest_for(load: Int) -> Support {
   Support.all.first_where(support => support.strength >= load) else :arches
 }
 
-// How much of its speed a wall keeps from one hour to the next. With strength to spare it slows
-// down, and with too little it speeds up.
-pub fn thousandths_kept(spare_strength: Int) -> Size {
-  if spare_strength >= 0 {
-    960 - 4 * min(spare_strength, 20)
-  } else {
-    1030 + min(-spare_strength, 12)
-  }
-}
-
 // No ground is a dead end. A new lining holds it, however badly the round was planned.
 claim every meter: Condition {
   every plan: Plan {

@@ -92,7 +92,7 @@ pub view RemedySample(remedy: Remedy) {
 // Each trend has a sign as well as a color.
 table sign(trend: Trend) -> Str {
   :accelerating => "M 0 -6 L 5.5 4 H -5.5 z"
-  :creeping     => "M -4 -4 h 8 v 8 h -8 z"
+  :not_settling => "M -4 -4 h 8 v 8 h -8 z"
   :too_early    => "M -4 -1.5 h 8 v 3 h -8 z"
   :settling     => "M 0 5 L 4.5 -3.5 H -4.5 z"
   :settled      => "M -3.5 0 a 3.5 3.5 0 0 0 7 0 a 3.5 3.5 0 0 0 -7 0"

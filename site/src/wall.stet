@@ -2,7 +2,6 @@
 // only through readings, and isn't told which of them squeeze.
 // It's a toy model, in whole numbers so that a saved drive replays the same way in every browser.
 import ./ground { Rock, full_squeeze, squeeze_after }
-import ./support { thousandths_kept }
 
 // Speeds are in microns an hour.
 table first_speed(rock: Rock) -> Size {
@@ -10,6 +9,21 @@ table first_speed(rock: Rock) -> Size {
   :gneiss  => 400
   :schist  => 750
   :fault   => 1100
+}
+
+// How much of its speed a wall keeps from one hour to the next. With strength to spare it slows
+// down, and with too little it speeds up.
+fn thousandths_kept(spare_strength: Int) -> Size {
+  if spare_strength >= 0 {
+    960 - 4 * min(spare_strength, 20)
+  } else {
+    1030 + min(-spare_strength, 12)
+  }
+}
+
+// How much farther a wall closes from this speed, if it has this much strength to spare.
+pub fn coasting_distance(speed: F64, spare_strength: Size) -> F64 {
+  speed * 1000.0 / F64(1000 - thousandths_kept(spare_strength))
 }
 
 pub type Wall {
