@@ -13,34 +13,19 @@ import ./treating { Saving, best_saving }
 // A new marker in weak rock is read this often, until its trend is known.
 const watching_hours = 8
 
-// Each number is the position of the section that the advice is about.
+// Why the face is on hold.
+pub type Hold = accelerating | awaiting_effect | overdue
+
+// Why a wall is in doubt. That's no hold in itself, but no round is recommended meanwhile.
+pub type Doubt = cannot_wait | slowing_too_late | not_settling | no_trend_yet | may_be_squeezing
+
 pub type Reason =
-  | accelerating(Size)
-  | awaiting_effect(Size)
-  | overdue(Size)
-  | cannot_wait(Size)
-  | slowing_too_late(Size)
-  | not_settling(Size)
-  | no_trend_yet(Size)
-  | may_be_squeezing(Size)
-  | falling_due(Size)
+  | hold(section: Size, cause: Hold)
+  | doubt(section: Size, cause: Doubt)
+  | falling_due(section: Size)
   | unprobed
   | worth_treating(Saving)
   | all_clear
-
-// The section that has gone wrong, or may have, if the advice is about one.
-pub fn Reason.troubled_section(self) -> Size? {
-  match self {
-    :accelerating(section)
-      | :awaiting_effect(section)
-      | :overdue(section)
-      | :cannot_wait(section)
-      | :slowing_too_late(section)
-      | :not_settling(section)
-      | :may_be_squeezing(section) => section
-    else => none
-  }
-}
 
 // Every other reason is a hold, or a wall in doubt.
 spec fn doubts_no_wall(reason: Reason) -> Bool {
@@ -76,7 +61,7 @@ pub fn recommend_round(book: Logbook) -> Plan? {
     }
   }
 
-  if tend_walls(book) is none { planning.best_plan(book) } else { none }
+  if is_on_hold(book) or has_wall_in_doubt(book) { none } else { planning.best_plan(book) }
 }
 
 // The tunnel is through, and every section is settling or settled, by a reading that isn't overdue.
@@ -127,88 +112,62 @@ pub fn advise(book: Logbook) -> Advice? {
   claim (result is none) == is_fit_to_hand_over(book)
   claim if result is some(given) { given.order.is_possible(book) }
 
-  if tend_walls(book) is some(advice) {
-    return if advice.order is :read_markers { rescue(book) else advice } else { advice }
+  // This is the whole order of priority. First comes a hold.
+  if cause_of_hold(book) is some(reason) {
+    return reinforce_accelerating(book) else read_unless_urgent(book, reason)
   }
 
-  if book.meters_left() == 0 { return none }
-  next = move_on(book)
-  next_reading = book.hour + next.order.hours() + Order.read_markers.hours()
-  falling_due = book.markers.find_where(marker => marker.is_overdue(next_reading))
-  if falling_due is some(section) { read_because(:falling_due(section)) } else { next }
-}
-
-fn read_because(reason: Reason) -> Advice { Advice { order: :read_markers, reason } }
-
-// The advice during a hold, or about a wall in doubt. It comes before any work at the face.
-fn tend_walls(book: Logbook) -> Advice? {
-  claim if result is some(given) { not doubts_no_wall(given.reason) }
-
-  if answer_hold(book) is some(advice) { return advice }
-  if doubt(book) is some(reason) { return avert_cave_in(book) else read_because(reason) }
-  if book.meters_left() == 0 { return none }
-  read_because(:may_be_squeezing(try squeeze.suspect(book)))
-}
-
-fn move_on(book: Logbook) -> Advice {
-  plan = planning.best_plan(book) else return Advice { order: :probe, reason: :unprobed }
-  if best_saving(book) is some(saving) {
-    return Advice { order: :treat(saving.kind), reason: :worth_treating(saving) }
+  // Next comes a wall in doubt, for its trend and then for a squeeze.
+  if doubt_about_trend(book) is some(reason) {
+    return reinforce_slowing_too_late(book) else read_unless_urgent(book, reason)
   }
 
-  Advice { order: :advance(plan), reason: :all_clear }
+  if doubt_about_squeeze(book) is some(reason) { return read_unless_urgent(book, reason) }
+
+  // Last comes the work at the face, unless it would make a reading late.
+  if book.meters_left() == 0 { return none }
+  work = work_at_face(book)
+  if falling_due_during(book, work.order) is some(reason) { read_because(reason) } else { work }
+}
+
+// What a reading during a hold would be for, if no remedy comes first.
+fn cause_of_hold(book: Logbook) -> Reason? {
+  claim (result is not none) == is_on_hold(book)
+  claim result is none | some(:hold(_, _))
+
+  if book.markers.find_where(marker => marker.is_accelerating()) is some(section) {
+    return :hold(section, :awaiting_effect)
+  }
+
+  :hold(try book.markers.find_where(marker => marker.is_overdue(book.hour)), :overdue)
 }
 
 // The section that has closed the most is dealt with first.
-fn answer_hold(book: Logbook) -> Advice? {
-  claim (result is not none) == is_on_hold(book)
+fn reinforce_accelerating(book: Logbook) -> Advice? {
   claim if result is some(given) {
-    (given.order is :read_markers | :reinforce(_, _)) and given.order.is_possible(book)
+    given.reason is :hold(_, _)
+      and given.order is :reinforce(_, _)
+      and given.order.is_possible(book)
   }
 
   accelerating = book.section_indexes().filter(section => book.markers[section].is_accelerating())
   for section in accelerating.sorted_by(section => -book.markers[section].latest().microns) {
     if next_remedy(book, section) is some(remedy) {
-      return Advice { order: :reinforce(section, remedy), reason: :accelerating(section) }
-    }
-  }
-
-  if book.markers.find_where(marker => marker.is_accelerating()) is some(section) {
-    return read_because(:awaiting_effect(section))
-  }
-
-  read_because(:overdue(try book.markers.find_where(marker => marker.is_overdue(book.hour))))
-}
-
-// A reading takes time that a wall may not have, whatever the reading is for. An overdue wall is
-// read all the same, since fearing the worst of it would take hours from those in real trouble.
-fn rescue(book: Logbook) -> Advice? {
-  claim if result is some(given) { given.reason is :cannot_wait(_) }
-
-  for section, marker in book.markers {
-    if marker.is_overdue(book.hour) { continue }
-    if urgent_remedy(book, section, Order.read_markers.hours()) is some(remedy) {
-      return Advice { order: :reinforce(section, remedy), reason: :cannot_wait(section) }
+      return Advice { order: :reinforce(section, remedy), reason: :hold(section, :accelerating) }
     }
   }
 
   none
 }
 
-// A wall that has begun to slow down may still be going too fast to stop in time.
-fn avert_cave_in(book: Logbook) -> Advice? {
-  for section in book.section_indexes() {
-    final = creep.shown_curve(book, section)?.final_millimeters() else continue
-    if final >= creep.collapse_millimeters and next_remedy(book, section) is some(remedy) {
-      return Advice { order: :reinforce(section, remedy), reason: :slowing_too_late(section) }
-    }
-  }
+fn has_wall_in_doubt(book: Logbook) -> Bool {
+  proved require not is_on_hold(book)
 
-  none
+  doubt_about_trend(book) is not none or doubt_about_squeeze(book) is not none
 }
 
-// Something short of a hold that another reading would clear up.
-fn doubt(book: Logbook) -> Reason? {
+// The first wall that isn't settling, or that has to be watched until it has a trend.
+fn doubt_about_trend(book: Logbook) -> Reason? {
   proved require not is_on_hold(book)
   spec are_all_settling = every section in 0..book.markers.size {
     trend_of(book, section) is :settling | :settled
@@ -216,11 +175,12 @@ fn doubt(book: Logbook) -> Reason? {
 
   claim if are_all_settling { result is none }
   claim if result is none and book.meters_left() == 0 { are_all_settling }
+  claim result is none | some(:doubt(_, _))
 
   for section in 0..book.markers.size {
     match trend_of(book, section) {
-      :not_settling => return :not_settling(section)
-      :too_early if needs_watching(book, section) => return :no_trend_yet(section)
+      :not_settling => return :doubt(section, :not_settling)
+      :too_early if needs_watching(book, section) => return :doubt(section, :no_trend_yet)
       else => {}
     }
   }
@@ -234,4 +194,59 @@ fn needs_watching(book: Logbook, section: Size) -> Bool {
   book.meters_left() == 0
     or book.shortfall(section) > 0
     or (is_weak and hours_unread >= watching_hours)
+}
+
+// A suspected squeeze holds up the next round, but not the handover.
+fn doubt_about_squeeze(book: Logbook) -> Reason? {
+  if book.meters_left() == 0 { return none }
+  :doubt(try squeeze.suspect(book), :may_be_squeezing)
+}
+
+// A wall that has begun to slow down may still be going too fast to stop in time.
+fn reinforce_slowing_too_late(book: Logbook) -> Advice? {
+  claim if result is some(given) { given.reason is :doubt(_, :slowing_too_late) }
+
+  for section in book.section_indexes() {
+    final = creep.shown_curve(book, section)?.final_millimeters() else continue
+    if final >= creep.collapse_millimeters and next_remedy(book, section) is some(remedy) {
+      return Advice {
+        order: :reinforce(section, remedy),
+        reason: :doubt(section, :slowing_too_late),
+      }
+    }
+  }
+
+  none
+}
+
+// A reading takes time that a wall may not have, whichever wall the reading is for. An overdue wall
+// is read all the same, since fearing the worst of it would take hours from those in real trouble.
+fn read_unless_urgent(book: Logbook, reason: Reason) -> Advice {
+  claim result == read_because(reason) or result.reason is :doubt(_, :cannot_wait)
+
+  for section, marker in book.markers {
+    if marker.is_overdue(book.hour) { continue }
+    if urgent_remedy(book, section, Order.read_markers.hours()) is some(remedy) {
+      return Advice { order: :reinforce(section, remedy), reason: :doubt(section, :cannot_wait) }
+    }
+  }
+
+  read_because(reason)
+}
+
+fn read_because(reason: Reason) -> Advice { Advice { order: :read_markers, reason } }
+
+fn work_at_face(book: Logbook) -> Advice {
+  plan = planning.best_plan(book) else return Advice { order: :probe, reason: :unprobed }
+  if best_saving(book) is some(saving) {
+    return Advice { order: :treat(saving.kind), reason: :worth_treating(saving) }
+  }
+
+  Advice { order: :advance(plan), reason: :all_clear }
+}
+
+// The first section whose reading would be late, if it were taken just after this job.
+fn falling_due_during(book: Logbook, job: Order) -> Reason? {
+  next_reading = book.hour + job.hours() + Order.read_markers.hours()
+  :falling_due(try book.markers.find_where(marker => marker.is_overdue(next_reading)))
 }

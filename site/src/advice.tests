@@ -22,7 +22,7 @@ test "a reading comes before a round that would make it late" {
   rounds = List.filled(5, dig(4, :shotcrete))
   expect advice_after([Order.probe] + rounds[..2]).reason == :all_clear
   expect advice_after([Order.probe] + rounds[..3]) == read_because(:falling_due(0))
-  expect advice_after([Order.probe] + rounds) == read_because(:overdue(0))
+  expect advice_after([Order.probe] + rounds) == read_because(:hold(0, :overdue))
 }
 
 test "a treatment waits for a hold, and for a reading that it would make late" {
@@ -36,7 +36,7 @@ test "a treatment waits for a hold, and for a reading that it would make late" {
     match book.hour {
       0..=41 => expect given.order == :treat(:drain)
       42..=47 => expect given == read_because(:falling_due(0))
-      else => expect given == read_because(:overdue(0))
+      else => expect given == read_because(:hold(0, :overdue))
     }
 
     book.pass_hour()
@@ -78,13 +78,7 @@ test "the recommended round is the advice's, and with no wall in doubt, a probe 
   for stage in detour.stages() {
     (book, round) = (stage.book, recommend_round(stage.book))
     if advise(book)?.order is some(:advance(plan)) { expect round == plan }
-    is_in_doubt = advise(book)?.reason is some(
-      :cannot_wait(_)
-        | :may_be_squeezing(_)
-        | :no_trend_yet(_)
-        | :not_settling(_)
-        | :slowing_too_late(_)
-    )
+    is_in_doubt = advise(book)?.reason is some(:doubt(_, _))
     if is_on_hold(book) or is_in_doubt or book.meters_left() == 0 {
       expect round is none
     } else if round is none {
@@ -101,9 +95,9 @@ test "a light section is watched, reinforced, and holds the face until it's seen
     :probe, dig(4, :spot_bolts), :read_markers, :read_markers, :reinforce(0, :long_bolts),
     :read_markers,
   ]
-  expect advice_after(orders[..2]) == read_because(:no_trend_yet(0))
-  expect advice_after(orders[..4]) == Advice { order: orders[4], reason: :accelerating(0) }
-  expect advice_after(orders[..5]) == read_because(:awaiting_effect(0))
+  expect advice_after(orders[..2]) == read_because(:doubt(0, :no_trend_yet))
+  expect advice_after(orders[..4]) == Advice { order: orders[4], reason: :hold(0, :accelerating) }
+  expect advice_after(orders[..5]) == read_because(:hold(0, :awaiting_effect))
   expect advice_after(orders).reason == :all_clear
 }
 
@@ -123,7 +117,7 @@ test "a wall that keeps a steady speed is read again before the next round" {
     book.record_reading(0, hour * 400)
   }
 
-  expect advise(book) == read_because(:not_settling(0)) and recommend_round(book) is none
+  expect advise(book) == read_because(:doubt(0, :not_settling)) and recommend_round(book) is none
 }
 
 // A tunnel that's through. Its walls have stopped, but for one, which closed by these microns.
@@ -145,11 +139,11 @@ fn through_with(section: Size, closures: [Size]) -> Logbook {
 test "any one section that isn't seen to be settling keeps the tunnel from being handed over" {
   odd: Size = each(0, 7, 19)
   expect advise(through_with(odd, [8000, 12_000])) is none
-  expect advise(through_with(odd, [8000])) == read_because(:no_trend_yet(odd))
-  expect advise(through_with(odd, [100, 200])) == read_because(:not_settling(odd))
+  expect advise(through_with(odd, [8000])) == read_because(:doubt(odd, :no_trend_yet))
+  expect advise(through_with(odd, [100, 200])) == read_because(:doubt(odd, :not_settling))
   expect advise(through_with(odd, [80_000, 120_000]))
-    == Advice { order: :reinforce(odd, :new_lining), reason: :slowing_too_late(odd) }
-  expect advise(through_with(odd, [100, 201]))?.reason == :accelerating(odd)
+    == Advice { order: :reinforce(odd, :new_lining), reason: :doubt(odd, :slowing_too_late) }
+  expect advise(through_with(odd, [100, 201]))?.reason == :hold(odd, :accelerating)
 }
 
 // Whether the tunnel still stands after the next twenty pieces of advice.
@@ -195,7 +189,7 @@ test "schist that's long overdue is read, and isn't relined just in case it has 
   book.record_advance(meters_of(3, :schist), :girders)
   for hour in 1..=100 {
     book.pass_hour()
-    if hour > 24 { expect advise(book) == read_because(:overdue(0)) }
+    if hour > 24 { expect advise(book) == read_because(:hold(0, :overdue)) }
   }
 }
 

@@ -1,5 +1,5 @@
 // Puts the reasons for the advice into words.
-import ./advice { Advice, Reason, is_on_hold }
+import ./advice { Advice, Doubt, is_on_hold }
 import ./drive { probe_length }
 import ./ground { full_squeeze }
 import ./logbook { Logbook, section_name }
@@ -11,18 +11,19 @@ import ./wording
 
 pub fn explain(advice: Advice, book: Logbook) -> Text {
   match advice.reason {
-    :accelerating(section) =>
+    :hold(section, :accelerating) =>
       "{section_name(section)} is closing faster than it was, so its support is losing."
-    :awaiting_effect(section) =>
+    :hold(section, :awaiting_effect) =>
       "{section_name(section)} has been reinforced, but no reading has shown it slowing yet."
-    :overdue(section) =>
+    :hold(section, :overdue) =>
       "Nobody knows what {section_name(section)} has done since its last reading."
-    :cannot_wait(section) => "Going by its rock and its support, {section_name(section)} is closing too fast to wait for another reading."
-    :slowing_too_late(section) =>
+    :doubt(section, :cannot_wait) => "Going by its rock and its support, {section_name(section)} is closing too fast to wait for another reading."
+    :doubt(section, :slowing_too_late) =>
       "{section_name(section)} is slowing down, but its curve says that it would cave in first."
-    :not_settling(section) => "The curve for {section_name(section)} doesn't level off safely yet. Another reading will sharpen it."
-    :no_trend_yet(section) => "{concern(section, book)} It takes three readings to show a trend."
-    :may_be_squeezing(section) => "If this schist squeezes, {section_name(section)} has begun to speed up by now. It takes three late readings to tell."
+    :doubt(section, :not_settling) => "The curve for {section_name(section)} doesn't level off safely yet. Another reading will sharpen it."
+    :doubt(section, :no_trend_yet) =>
+      "{concern(section, book)} It takes three readings to show a trend."
+    :doubt(section, :may_be_squeezing) => "If this schist squeezes, {section_name(section)} has begun to speed up by now. It takes three late readings to tell."
     :falling_due(section) =>
       "Otherwise the reading of {section_name(section)} would be late by the end of the next job."
     :unprobed => "A full round would go into rock that's only inferred. A probe shows the next {probe_length(book)} m, and any water in it."
@@ -70,22 +71,18 @@ pub fn no_round(advice: Advice, book: Logbook) -> Text {
     return "No round is recommended until the hold ends{probe}."
   }
 
-  doubt = wall_in_doubt(advice.reason) else return "No round is recommended until you probe ahead."
+  :doubt(section, cause) =
+    advice.reason else return "No round is recommended until you probe ahead."
   probe = if needs_probe { " You also need to probe ahead." } else { "" }
-  "No round is recommended while {doubt}.{probe}"
+  "No round is recommended while {section_name(section)} {state_of(cause)}.{probe}"
 }
 
-// What's wrong with the wall that the advice is about, short of a hold.
-fn wall_in_doubt(reason: Reason) -> Text? {
-  match reason {
-    :may_be_squeezing(section) => "{section_name(section)} may be squeezing"
-    :no_trend_yet(section) => "{section_name(section)} is being watched for a trend"
-    :not_settling(section) => "{section_name(section)} isn't settling"
-    :cannot_wait(section) | :slowing_too_late(section) =>
-      "{section_name(section)} needs reinforcing"
-    :accelerating(_) | :awaiting_effect(_) | :overdue(_) => none
-    :falling_due(_) | :unprobed | :worth_treating(_) | :all_clear => none
-  }
+// What's said of a wall in doubt, after its name.
+table state_of(cause: Doubt) -> Str {
+  :cannot_wait or :slowing_too_late => "needs reinforcing"
+  :not_settling                     => "isn't settling"
+  :no_trend_yet                     => "is being watched for a trend"
+  :may_be_squeezing                 => "may be squeezing"
 }
 
 // What a treatment would do, or why it can't be ordered. It speaks only of meters that were probed.

@@ -56,14 +56,9 @@ test "short of a hold, the planner's line names the section that the advice doub
     (book, given) = (stage.book, advise(stage.book) else continue)
     if is_on_hold(book) or book.meters_left() == 0 or recommend_round(book) is not none { continue }
     line = no_round(given, book)
-    doubted = if given.reason is :no_trend_yet(index) {
-      some(index)
-    } else {
-      given.reason.troubled_section()
-    }
-
+    doubted = if given.reason is :doubt(section, _) { some(section) } else { none }
     expect book.section_indexes()
-      .all(index => line.contains("{section_name(index)} ") == (index == doubted))
+      .all(section => line.contains("{section_name(section)} ") == (section == doubted))
     expect line.contains("probe") == (planning.best_plan(book) is none)
   }
 }

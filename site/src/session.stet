@@ -44,10 +44,13 @@ live likely_ground = @likely.map(meter => meter.ground)
 // The section whose chart is shown.
 pub live selected = @chosen_section else @troubled else @most_telling
 
-live troubled = if @ending is some(:caved_in(section)) {
-  some(section)
-} else {
-  @recommended?.reason.troubled_section()
+live troubled: Size? = match (@ending, @recommended?.reason) {
+  (some(:caved_in(section)), _) => section
+
+  // A section that's only being watched for a trend has no curve to show yet.
+  (_, some(:doubt(_, :no_trend_yet))) => none
+  (_, some(:hold(section, _) | :doubt(section, _))) => section
+  else => none
 }
 
 // The newest section that has a fit, or else the one that's nearest to having one.
