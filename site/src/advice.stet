@@ -204,7 +204,9 @@ fn doubt_about_squeeze(book: Logbook) -> Reason? {
 
 // A wall that has begun to slow down may still be going too fast to stop in time.
 fn reinforce_slowing_too_late(book: Logbook) -> Advice? {
-  claim if result is some(given) { given.reason is :doubt(_, :slowing_too_late) }
+  claim if result is some(given) {
+    given.reason is :doubt(_, :slowing_too_late) and given.order is :reinforce(_, _)
+  }
 
   for section in book.section_indexes() {
     final = creep.shown_curve(book, section)?.final_millimeters() else continue
@@ -222,7 +224,8 @@ fn reinforce_slowing_too_late(book: Logbook) -> Advice? {
 // A reading takes time that a wall may not have, whichever wall the reading is for. An overdue wall
 // is read all the same, since fearing the worst of it would take hours from those in real trouble.
 fn read_unless_urgent(book: Logbook, reason: Reason) -> Advice {
-  claim result == read_because(reason) or result.reason is :doubt(_, :cannot_wait)
+  claim result == read_because(reason)
+    or (result.reason is :doubt(_, :cannot_wait) and result.order is :reinforce(_, _))
 
   for section, marker in book.markers {
     if marker.is_overdue(book.hour) { continue }
