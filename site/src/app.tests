@@ -1,8 +1,28 @@
 import test_tabs { BrowserTab, css, open_tab }
 import ./helpers { dig }
-import ./page_helpers { open_drive, progress, time_used }
+import ./page_helpers { open_drive, par_time, progress, round_line, time_used }
 
 with test_tabs
+
+test "the example in README.md plays as it's told" {
+  set_time_limit(120s)
+  tab = open_tab("/")
+  tab.press("p")
+  expect tab.has_text(css(".news"), "Probed gneiss at 0–19 m")
+  expect round_line(tab) == "Recommended round: 4 m with class II, 8 h"
+  tab.click("Class I, Spot bolts")
+  tab.press("a")
+  expect tab.has_text(css(".why"), "S1 has less support than its rock calls for.")
+  for _ in 0..2 { tab.press("r") }
+  expect time_used(tab) == "15 h"
+  expect tab.texts(css(".signal, .alarm")) == ["Hold the face", "Accelerating: S1."]
+  for _ in 0..2 { tab.press("f") }
+  expect tab.texts(css(".news li"))[..2] == ["Read 1 marker.", "Long bolts for S1 installed."]
+  expect tab.texts(css(".signal, .creep .trend")) == ["Clear to advance", "Settling"]
+  for key in ["u", "a"] { tab.press(key) }
+  expect tab.texts(css(".support-class")) == ["I", "II"]
+  expect progress(tab) == ["8 of 120 m", "Day 2, 11:00", "29 h"] and par_time(tab) == "423 h"
+}
 
 test "each key gives its order, but not while the guide is open" {
   tab = open_tab("/")
